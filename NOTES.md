@@ -1,0 +1,15 @@
+# Notes
+
+## Open questions about the spec
+- **What if an edge arrives twice?** The spec says that none does, and a bounded sample can't always tell. A repeat of an edge that's in the sample is refused. Any other repeat counts as a new edge, and inflates the results.
+- **What form has the random number?** We take a float with 0 <= r < 1, and refuse any other, even while the sample has room and doesn't need it.
+- **Which overall clustering ratio is meant?** We give transitivity: the share of all pairs of neighbors that are linked. The mean of every node's ratio would need memory for every node.
+
+## Rules that must always hold
+1. While every edge still fits in the sample, all my counts are exact.
+2. A self-loop is refused, and a refused edge changes nothing.
+3. The sample never holds more edges than my budget.
+4. An edge's triangles are counted before it's considered for the sample, so it can't lose one by being dropped, or by evicting one of its sides.
+5. A triangle estimate never goes down, overall or for a node that I watch.
+6. Estimates are neither high nor low on average, if my random numbers are fair.
+7. A clustering ratio is between 0 and 1.
