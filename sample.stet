@@ -1,0 +1,86 @@
+// The edges that have been kept, in numbered slots, with an index from each node to its neighbors.
+
+import ./graph { Edge, is_simple, links, links_after_replacing }
+
+type Neighbors<Node: Key + Copy + Owned> = Map<Node, Set<Node>>
+
+pub type Sample<Node: Key + Copy + Owned> {
+  pub readonly edges: List<Edge<Node>>,
+  neighbors: Neighbors<Node>,
+}
+  claim is_simple(@edges)
+  claim every a: Node {
+    every b: Node { is_listed(@neighbors, a, b) == links(@edges, a, b) }
+  }
+
+  // A node is forgotten with its last edge, or memory would grow with the stream.
+  claim every _, others in @neighbors { others.size > 0 }
+
+pub fn Sample.new() -> Sample<Node> {
+  claim result.edges.size == 0
+
+  Sample { edges: [], neighbors: Map() }
+}
+
+pub fn Sample.has(self, a: Node, b: Node) -> Bool {
+  claim result == links(@edges, a, b)
+
+  @neighbors.get(a) is some(others) and others.has(b)
+}
+
+// Puts an edge in a new slot.
+pub fn Sample.push(edit self, take edge: Edge<Node>) {
+  proved require edge.a != edge.b and not links(@edges, edge.a, edge.b)
+  claim @edges == old @edges + [old edge]
+
+  list(edit @neighbors, edge.a, edge.b)
+  list(edit @neighbors, edge.b, edge.a)
+  @edges.push(edge)
+}
+
+// Puts an edge in a slot, and evicts the one that was there.
+pub fn Sample.replace(edit self, slot: Size, take edge: Edge<Node>) {
+  proved require slot < @edges.size
+  proved require edge.a != edge.b and not links(@edges, edge.a, edge.b)
+  claim @edges == (old @edges).with_item_at(slot, old edge)
+
+  proof links_after_replacing(@edges, slot, edge)
+  evicted = @edges[slot]
+  unlist(edit @neighbors, evicted.a, evicted.b)
+  unlist(edit @neighbors, evicted.b, evicted.a)
+  list(edit @neighbors, edge.a, edge.b)
+  list(edit @neighbors, edge.b, edge.a)
+  @edges[slot] = edge
+}
+
+fn list<Node: Key + Copy + Owned>(edit neighbors: Neighbors<Node>, node: Node, other: Node) {
+  claim every a: Node {
+    every b: Node {
+      is_listed(neighbors, a, b) == (is_listed(old neighbors, a, b) or (a == node and b == other))
+    }
+  }
+
+  neighbors.get_or_insert(node, Set()).add(other)
+}
+
+fn unlist<Node: Key + Copy + Owned>(edit neighbors: Neighbors<Node>, node: Node, other: Node) {
+  proved require is_listed(neighbors, node, other)
+  claim every a: Node {
+    every b: Node {
+      is_listed(neighbors, a, b)
+        == (is_listed(old neighbors, a, b) and not (a == node and b == other))
+    }
+  }
+
+  edit others = neighbors[node]
+  others.swap_remove(other)
+  if others.is_empty() { neighbors.swap_remove(node) }
+}
+
+spec fn is_listed<Node: Key + Copy + Owned>(
+  neighbors: Neighbors<Node>,
+  node: Node,
+  other: Node,
+) -> Bool {
+  neighbors.get(node) is some(others) and others.has(other)
+}

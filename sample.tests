@@ -1,0 +1,19 @@
+fn sample_of(pairs: [(Int, Int)]) -> Sample<Int> {
+  var sample = Sample<Int>.new()
+  for (a, b) in pairs { sample.push(Edge { a, b }) }
+  sample
+}
+
+test "an edge is found from either end" {
+  sample = sample_of([(1, 2), (2, 3)])
+  expect sample.has(1, 2) and sample.has(2, 1)
+  expect not sample.has(1, 3) and not sample.has(7, 1)
+}
+
+test "an evicted edge is gone, and so is a node that has no other" {
+  var sample = sample_of([(1, 2), (2, 3)])
+  sample.replace(0, Edge { a: 3, b: 4 })
+  expect sample.has(4, 3) and sample.has(2, 3)
+  expect not sample.has(1, 2) and not sample.has(2, 1)
+  expect sample.neighbors.keys().sorted() == [2, 3, 4]
+}
