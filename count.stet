@@ -1,0 +1,33 @@
+// A running count of things that only show up when the sample happens to have their edges.
+
+import ./reservoir { Scale }
+
+// The part that's certain is kept as an integer, so that an exact count is never rounded.
+pub type Count {
+  // How many were found in the sample. The true number is at least this.
+  pub readonly found: Int = 0,
+
+  // An estimate of how many more there were.
+  pub readonly missed: F64 = 0.0,
+}
+  claim @found >= 0 and @missed >= 0.0
+
+// An estimate of how many there are in the whole stream.
+pub fn Count.estimate(self) -> F64 { F64(@found) + @missed }
+
+// Returns the count after `more` are found, each of which stands for `scale` in the whole stream.
+pub fn increased(count: Count, more: Int, scale: Scale) -> Count {
+  require more >= 0
+
+  claim result.found == count.found + more
+  claim if scale == 1.0 { result.missed == count.missed }
+  claim result.estimate() >= count.estimate()
+
+  found = count.found + more
+  missed = count.missed + F64(more) * (scale - 1.0)
+  prove missed >= count.missed
+  prove F64(found) >= F64(count.found) >= 0.0
+  prove F64(found) + missed >= F64(found) + count.missed
+  prove F64(found) + count.missed >= F64(count.found) + count.missed
+  Count { found, missed }
+}

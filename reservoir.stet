@@ -1,0 +1,54 @@
+// Reservoir sampling: which edges are kept, and how to make up for those that weren't.
+//
+// Once `seen` edges have arrived, every choice of `budget` of them is equally likely to be the
+// sample. In each function here, `seen` leaves out the edge that's arriving.
+
+must not panic
+
+// The most edges that the sample may hold. A triangle is found by two sampled edges, so a smaller
+// sample would say that every network has none.
+pub type Budget = Int where it >= 2
+
+// One of the caller's random numbers.
+pub type Draw = F64 where 0.0 <= it < 1.0
+
+// How many things in the whole stream are stood for by one that's found in the sample.
+pub type Scale = F64 where it >= 1.0 and it.is_finite()
+
+// Returns the slot for the arriving edge, or none if it's to be dropped. While there's room, that's
+// the first free slot.
+pub fn choose_slot(seen: Int, budget: Budget, draw: Draw) -> Int? {
+  require seen >= 0
+
+  claim if seen < budget { result == seen }
+  claim if result is some(slot) { 0 <= slot < budget }
+
+  if seen < budget { return seen }
+
+  // The edge takes one of seen + 1 equally likely places, and the first few are the sample.
+  (draw * (F64(seen) + 1.0)).to_int(low: 0, high: budget - 1)
+}
+
+// One over the chance that a given earlier edge is in the sample.
+pub fn scale_for_one_edge(seen: Int, budget: Budget) -> Scale {
+  claim if seen <= budget { result == 1.0 }
+
+  if seen <= budget { 1.0 } else { inverse_chance(budget, seen) }
+}
+
+// One over the chance that two given earlier edges are both in the sample.
+pub fn scale_for_two_edges(seen: Int, budget: Budget) -> Scale {
+  claim if seen <= budget { result == 1.0 }
+
+  if seen <= budget { return 1.0 }
+  inverse_chance(budget, seen) * inverse_chance(budget - 1, seen - 1)
+}
+
+// This is all / kept, in a form that plainly can't round to less than 1.
+fn inverse_chance(kept: Int, all: Int) -> F64 {
+  require 1 <= kept < all
+
+  claim 1.0 <= result <= 1e19  // No Int is that large.
+
+  1.0 + F64(all - kept) / F64(kept)
+}

@@ -1,0 +1,33 @@
+test "an edge takes the next free slot while there's room" (draw: Draw) {
+  expect choose_slot(0, 3, draw) == 0
+  expect choose_slot(2, 3, draw) == 2
+}
+
+test "the eighth edge has one chance in eight of each slot" {
+  slots = List.filled_by(8, eighth => choose_slot(7, 3, F64(eighth) / 8.0))
+  expect slots == [0, 1, 2, none, none, none, none, none]
+  expect choose_slot(7, 3, 0.37499) == 2
+}
+
+test "the largest draw drops an edge, however long the stream" {
+  expect choose_slot(each(2, 3, 1 << 53, Int.max_value()), 2, 1.0 - F64.epsilon() / 2.0) is none
+}
+
+test "nothing is scaled while every earlier edge is in the sample" {
+  seen = each(0..=4)
+  expect scale_for_one_edge(seen, 4) == 1.0 and scale_for_two_edges(seen, 4) == 1.0
+}
+
+test "a scale is all the possible samples, over those that have the edges" {
+  seen = each(3..=9)
+  budget = each(2..seen)
+
+  // A sample is a number with a bit for each edge.
+  samples = List.filled_by(1 << seen, bits => u64(bits)).filter(bits => bits.count_ones() == budget)
+  with_one = samples.count(bits => bits & 1 == 1)
+  with_two = samples.count(bits => bits & 3 == 3)
+  expect (scale_for_one_edge(seen, budget) - F64(samples.size) / F64(with_one)).abs() < 1e-12
+  expect (scale_for_two_edges(seen, budget) - F64(samples.size) / F64(with_two)).abs() < 1e-12
+}
+
+expect scale_for_two_edges(Int.max_value(), 2).is_finite()
