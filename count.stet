@@ -5,15 +5,21 @@ import ./reservoir { Scale }
 // The part that's certain is kept as an integer, so that an exact count is never rounded.
 pub type Count {
   // How many were found in the sample. The true number is at least this.
-  pub readonly found: Int = 0,
+  pub readonly found: Int,
 
   // An estimate of how many more there were.
-  pub readonly missed: F64 = 0.0,
+  pub readonly missed: F64,
 }
   claim @found >= 0 and @missed >= 0.0
 
+pub fn Count.zero() -> Count { Count { found: 0, missed: 0.0 } }
+
 // An estimate of how many there are in the whole stream.
-pub fn Count.estimate(self) -> F64 { F64(@found) + @missed }
+pub fn Count.estimate(self) -> F64 {
+  claim result >= F64(@found)
+
+  F64(@found) + @missed
+}
 
 // Returns the count after `more` are found, each of which stands for `scale` in the whole stream.
 pub fn increased(count: Count, more: Int, scale: Scale) -> Count {

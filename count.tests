@@ -1,9 +1,9 @@
 test "each find adds its own scale to the estimate" {
-  count = increased(increased(Count {}, 3, 1.0), 2, 2.5)
+  count = increased(increased(Count.zero(), 3, 1.0), 2, 2.5)
   expect count.found == 5 and count.missed == 3.0 and count.estimate() == 8.0
 }
 
 test "what's found stays exact where a float would round it" {
-  count = increased(increased(Count {}, 1 << 53, 1.0), 1, 1.0)
+  count = increased(increased(Count.zero(), 1 << 53, 1.0), 1, 1.0)
   expect count.found == (1 << 53) + 1 and count.missed == 0.0
 }

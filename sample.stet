@@ -28,6 +28,16 @@ pub fn Sample.has(self, a: Node, b: Node) -> Bool {
   @neighbors.get(a) is some(others) and others.has(b)
 }
 
+// The nodes that are linked to both a and b. Each is the third corner of a triangle that an edge
+// between a and b would close.
+pub fn Sample.common_neighbors(self, a: Node, b: Node) -> List<Node> {
+  of_a = @neighbors.get(a) else return []
+  of_b = @neighbors.get(b) else return []
+
+  // Going through the smaller set keeps a hub's edges cheap.
+  if of_a.size <= of_b.size { in_both(of_a, of_b) } else { in_both(of_b, of_a) }
+}
+
 // Puts an edge in a new slot.
 pub fn Sample.push(edit self, take edge: Edge<Node>) {
   proved require edge.a != edge.b and not links(@edges, edge.a, edge.b)
@@ -51,6 +61,15 @@ pub fn Sample.replace(edit self, slot: Size, take edge: Edge<Node>) {
   list(edit @neighbors, edge.a, edge.b)
   list(edit @neighbors, edge.b, edge.a)
   @edges[slot] = edge
+}
+
+fn in_both<Node: Key + Copy + Owned>(few: Set<Node>, many: Set<Node>) -> List<Node> {
+  var both = List<Node>()
+  for node in few {
+    if many.has(node) { both.push(node) }
+  }
+
+  both
 }
 
 fn list<Node: Key + Copy + Owned>(edit neighbors: Neighbors<Node>, node: Node, other: Node) {

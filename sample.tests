@@ -17,3 +17,10 @@ test "an evicted edge is gone, and so is a node that has no other" {
   expect not sample.has(1, 2) and not sample.has(2, 1)
   expect sample.neighbors.keys().sorted() == [2, 3, 4]
 }
+
+test "common neighbors are the same from either end" {
+  sample = sample_of([(1, 3), (4, 1), (1, 5), (3, 2), (2, 4)])
+  expect sample.common_neighbors(1, 2).sorted() == [3, 4]
+  expect sample.common_neighbors(2, 1).sorted() == [3, 4]
+  expect sample.common_neighbors(1, 9).is_empty()
+}

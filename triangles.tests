@@ -1,0 +1,73 @@
+// Once the sample is full, the first of these evicts the edge in slot 0, and the second drops the
+// new edge.
+const evict_first = 0.0
+const drop_new = 0.999
+
+fn after(edges: [(Int, Int)], budget: Budget) -> Estimator<Int> {
+  var estimator = Estimator<Int>.new(budget)
+  for (a, b) in edges { estimator.add(a, b, drop_new) }
+  estimator
+}
+
+fn clique(nodes: Int) -> List<(Int, Int)> {
+  var edges = List<(Int, Int)>()
+  for b in 0..nodes {
+    for a in 0..b { edges.push((a, b)) }
+  }
+
+  edges
+}
+
+test "a clique that fits is counted exactly" {
+  estimator = after(clique(10), budget: each(44, 45, Int.max_value()))
+  expect estimator.is_exact() and estimator.edges_seen == 45
+  expect estimator.triangles.found == 120 and estimator.triangles.estimate() == 120.0
+}
+
+test "the sample stops at its budget" {
+  budget = each(2, 7, 43)
+  estimator = after(clique(10), budget)
+  expect estimator.sampled_edges().size == budget and not estimator.is_exact()
+}
+
+test "a triangle counts even if its last edge is dropped, or evicts one of its sides" {
+  var estimator = after([(1, 2), (2, 3)], budget: 2)
+  estimator.add(3, 1, each(drop_new, evict_first))
+  expect estimator.triangles.estimate() == 1.0
+}
+
+test "a triangle is scaled by the chance that both of its earlier sides were kept" {
+  // There are six ways to keep two of the first four edges.
+  estimator = after([(1, 2), (2, 3), (4, 5), (6, 7), (1, 3)], budget: 2)
+  expect estimator.triangles.found == 1 and estimator.triangles.estimate() == 6.0
+}
+
+test "an evicted edge closes no more triangles" {
+  var estimator = after([(1, 2), (2, 3)], budget: 2)
+  estimator.add(4, 5, evict_first)
+  estimator.add(1, 3, drop_new)
+  expect estimator.triangles.estimate() == 0.0
+}
+
+test "a refused edge changes nothing" {
+  before = after([(1, 2), (2, 3)], budget: each(2, 9))
+  var estimator = copy before
+  expect estimator.add(2, 2, 0.5) fails :self_loop
+  expect estimator.add(1, 2, 0.5) fails :repeated_edge
+  expect estimator.add(2, 1, 0.5) fails :repeated_edge
+  for random in [-0.001, 1.0, F64.infinity(), 0.0 / 0.0] {
+    expect estimator.add(1, 3, random) fails :bad_random
+  }
+
+  expect estimator == before
+}
+
+test "a repeat of an edge that wasn't kept can't be noticed" {
+  expect after([(1, 2), (2, 3), (4, 5), (4, 5)], budget: 2).edges_seen == 4
+}
+
+test "nodes can be names" {
+  var estimator = Estimator<Text>.new(10)
+  for (a, b) in [("ann", "bo"), ("bo", "cy"), ("cy", "ann")] { estimator.add(a, b, 0.5) }
+  expect estimator.triangles.estimate() == 1.0
+}
