@@ -37,3 +37,14 @@ pub fn increased(count: Count, more: Int, scale: Scale) -> Count {
   prove F64(found) + count.missed >= F64(count.found) + count.missed
   Count { found, missed }
 }
+
+// The share of some wedges that are closed, or none if there are no wedges. An estimate of the
+// closed ones may be more than all of them, but the true share can't be, so 1 is then nearer.
+pub fn closed_share(closed: F64, wedges: F64) -> F64? {
+  require closed >= 0.0, wedges >= 0.0
+
+  claim (result is none) == (wedges == 0.0)
+  claim if result is some(share) { 0.0 <= share <= 1.0 }
+
+  if wedges == 0.0 { none } else if closed >= wedges { 1.0 } else { closed / wedges }
+}

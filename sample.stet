@@ -28,6 +28,9 @@ pub fn Sample.has(self, a: Node, b: Node) -> Bool {
   @neighbors.get(a) is some(others) and others.has(b)
 }
 
+// How many of the sampled edges touch a node.
+pub fn Sample.degree(self, node: Node) -> Size { @neighbors.get(node)?.size else 0 }
+
 // The nodes that are linked to both a and b. Each is the third corner of a triangle that an edge
 // between a and b would close.
 pub fn Sample.common_neighbors(self, a: Node, b: Node) -> List<Node> {

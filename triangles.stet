@@ -5,9 +5,9 @@
 
 pub module
 
-import ./count { increased }
+import ./count { closed_share, increased }
 import ./graph { links }
-import ./reservoir { Draw, choose_slot, scale_for_two_edges }
+import ./reservoir { Draw, choose_slot, scale_for_one_edge, scale_for_two_edges }
 import ./sample { Sample }
 
 // The most edges that the sample may hold. It's at least 2, since it takes two to find a triangle.
@@ -38,6 +38,10 @@ pub type Estimator<Node: Key + Copy + Owned> {
   pub readonly edges_seen: Int = 0,
 
   pub readonly triangles: Count = Count.zero(),
+
+  // A wedge is a pair of edges that share a node, or in other words two neighbors of one node.
+  pub readonly wedges: Count = Count.zero(),
+
   sample: Sample<Node>,
 }
   // The sample fills its budget, and never exceeds it.
@@ -57,6 +61,7 @@ pub fn Estimator.add(edit self, a: Node, b: Node, random: F64) fails Refusal {
   claim if fails { identical(self, old self) } else { @edges_seen == old @edges_seen + 1 }
   claim @budget == old @budget
   claim @triangles.estimate() >= (old @triangles).estimate()
+  claim @wedges.estimate() >= (old @wedges).estimate()
 
   if a == b { fail :self_loop }
   draw = Draw.of(random) else fail :bad_random
@@ -66,6 +71,10 @@ pub fn Estimator.add(edit self, a: Node, b: Node, random: F64) fails Refusal {
   scale = scale_for_two_edges(@edges_seen, @budget)
   @triangles = increased(@triangles, corners.size, scale)
 
+  // Wedges come from the sample too, since an exact count would need every node's degree.
+  adjacent = @sample.degree(a) + @sample.degree(b)
+  @wedges = increased(@wedges, adjacent, scale_for_one_edge(@edges_seen, @budget))
+
   // This comes after the counting, since it may evict a side of one of those triangles.
   if choose_slot(@edges_seen, @budget, draw) is some(slot) {
     edge = Edge { a, b }
@@ -73,6 +82,15 @@ pub fn Estimator.add(edit self, a: Node, b: Node, random: F64) fails Refusal {
   }
 
   @edges_seen += 1
+}
+
+// How often two neighbors of a node are linked themselves, over the whole network. This is also
+// called transitivity. It's none until a wedge has been found.
+pub fn Estimator.clustering(self) -> F64? {
+  claim if result is some(ratio) { 0.0 <= ratio <= 1.0 }
+
+  // A triangle closes a wedge at each of its corners.
+  closed_share(3.0 * @triangles.estimate(), @wedges.estimate())
 }
 
 // Whether every count is sure to be exact. That lasts for one edge more than the budget, since an

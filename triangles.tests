@@ -71,3 +71,22 @@ test "nodes can be names" {
   for (a, b) in [("ann", "bo"), ("bo", "cy"), ("cy", "ann")] { estimator.add(a, b, 0.5) }
   expect estimator.triangles.estimate() == 1.0
 }
+
+test "clustering is the share of wedges that are closed" {
+  expect after(clique(5), budget: 10).clustering() == 1.0
+  expect after([(0, 1), (0, 2), (0, 3)], budget: 10).clustering() == 0.0
+
+  with_tail = after([(1, 2), (2, 3), (3, 1), (3, 4)], budget: 10)
+  expect with_tail.wedges.estimate() == 5.0 and with_tail.clustering() == 0.6
+}
+
+test "there's no clustering without a wedge" {
+  expect after([], budget: 2).clustering() is none
+  expect after([(1, 2), (3, 4)], budget: 2).clustering() is none
+}
+
+test "a lucky triangle doesn't take clustering past 1" {
+  estimator = after([(1, 2), (2, 3), (4, 5), (6, 7), (1, 3)], budget: 2)
+  expect estimator.triangles.estimate() == 6.0 and estimator.wedges.estimate() == 5.0
+  expect estimator.clustering() == 1.0
+}
