@@ -9,12 +9,14 @@ import ./count { closed_share, increased }
 import ./graph { links }
 import ./reservoir { Draw, choose_slot, scale_for_one_edge, scale_for_two_edges }
 import ./sample { Sample }
+import ./watch { record_corners, record_end }
 
 // The most edges that the sample may hold. It's at least 2, since it takes two to find a triangle.
 // To check a number from outside, call `Budget.of(number)`.
 pub type Budget = reservoir.Budget
 
 pub type Count = count.Count
+pub type NodeStats = watch.NodeStats
 pub type Edge<Node: Key + Copy + Owned> = graph.Edge<Node>
 
 // Why an edge wasn't added.
@@ -42,15 +44,21 @@ pub type Estimator<Node: Key + Copy + Owned> {
   // A wedge is a pair of edges that share a node, or in other words two neighbors of one node.
   pub readonly wedges: Count = Count.zero(),
 
+  // Each node on the watch list, in the list's order.
+  pub readonly watched: Map<Node, NodeStats>,
+
   sample: Sample<Node>,
 }
   // The sample fills its budget, and never exceeds it.
   claim @sample.edges.size == min(@edges_seen, @budget)
 
-pub fn Estimator.new(budget: Budget) -> Estimator<Node> {
+// The watch list can't be added to later, since a node's earlier edges would be gone by then.
+pub fn Estimator.new(budget: Budget, watch_list: [Node] = []) -> Estimator<Node> {
   claim result.budget == budget and result.edges_seen == 0
 
-  Estimator { budget, sample: Sample.new() }
+  var watched = Map<Node, NodeStats>()
+  for node in watch_list { watched[node] = NodeStats {} }
+  Estimator { budget, watched, sample: Sample.new() }
 }
 
 // Counts what the undirected edge between a and b adds to the network, and then decides whether to
@@ -70,6 +78,9 @@ pub fn Estimator.add(edit self, a: Node, b: Node, random: F64) fails Refusal {
   corners = @sample.common_neighbors(a, b)
   scale = scale_for_two_edges(@edges_seen, @budget)
   @triangles = increased(@triangles, corners.size, scale)
+  record_end(edit @watched, a, corners.size, scale)
+  record_end(edit @watched, b, corners.size, scale)
+  record_corners(edit @watched, corners, scale)
 
   // Wedges come from the sample too, since an exact count would need every node's degree.
   adjacent = @sample.degree(a) + @sample.degree(b)

@@ -3,8 +3,8 @@
 const evict_first = 0.0
 const drop_new = 0.999
 
-fn after(edges: [(Int, Int)], budget: Budget) -> Estimator<Int> {
-  var estimator = Estimator<Int>.new(budget)
+fn after(edges: [(Int, Int)], budget: Budget, watch_list: [Int] = []) -> Estimator<Int> {
+  var estimator = Estimator<Int>.new(budget, watch_list)
   for (a, b) in edges { estimator.add(a, b, drop_new) }
   estimator
 }
@@ -50,7 +50,7 @@ test "an evicted edge closes no more triangles" {
 }
 
 test "a refused edge changes nothing" {
-  before = after([(1, 2), (2, 3)], budget: each(2, 9))
+  before = after([(1, 2), (2, 3)], budget: each(2, 9), watch_list: [1, 2])
   var estimator = copy before
   expect estimator.add(2, 2, 0.5) fails :self_loop
   expect estimator.add(1, 2, 0.5) fails :repeated_edge
@@ -89,4 +89,24 @@ test "a lucky triangle doesn't take clustering past 1" {
   estimator = after([(1, 2), (2, 3), (4, 5), (6, 7), (1, 3)], budget: 2)
   expect estimator.triangles.estimate() == 6.0 and estimator.wedges.estimate() == 5.0
   expect estimator.clustering() == 1.0
+}
+
+test "a watched node has its own degree, triangles and clustering" {
+  edges = [(1, 2), (2, 3), (3, 1), (3, 4), (3, 5), (4, 5), (5, 6)]
+  watched = after(edges, budget: 10, watch_list: [2, 3, 6]).watched
+  rows = watched.map((_, stats) => (stats.degree, stats.triangles.found, stats.clustering()))
+  expect rows == [(2, 1, some(1.0)), (4, 2, some(1.0 / 3.0)), (1, 0, none)]
+}
+
+test "the watch list may repeat a node, or name one that never comes" {
+  watched = after(clique(3), budget: 10, watch_list: [9, 0, 9, 0]).watched
+  expect watched.keys() == [9, 0]
+  expect watched[9] == NodeStats {} and watched[0].triangles.found == 1
+}
+
+test "all three corners get a triangle's scale, and their degrees stay exact" {
+  corner = each(1..=3)
+  edges = [(1, 2), (2, 3), (corner, 5), (6, 7), (1, 3)]
+  stats = after(edges, budget: 2, watch_list: [corner]).watched[corner]
+  expect stats.degree == 3 and stats.triangles.estimate() == 6.0 and stats.clustering() == 1.0
 }
