@@ -1,0 +1,101 @@
+// Compares the package with a slow model after every edge of a stream.
+
+import random
+import triangles { Estimator }
+import ./network { Network, is_close }
+
+const nodes = 7
+const watch_list: List<Int> = [0, 2, 3, 6]
+
+type Node = Int where 0 <= it < nodes
+type SmallBudget = Int where 2 <= it <= 22
+data Arrival { a: Node, b: Node, random_byte: u8 }
+
+type Model {
+  budget: Int,
+  whole: Network = Network { nodes },
+  kept: Network = Network { nodes },
+  triangles: F64 = 0.0,
+  wedges: F64 = 0.0,
+  triangles_at: [F64; nodes] = [0.0; nodes],
+}
+
+fn Model.add(edit self, a: Int, b: Int, random_byte: u8) {
+  seen = @whole.edges.size
+  one_kept = if seen <= @budget { 1.0 } else { F64(@budget) / F64(seen) }
+  two_kept = if seen <= @budget { 1.0 } else { one_kept * F64(@budget - 1) / F64(seen - 1) }
+
+  var grown = copy @kept
+  grown.edges.push((a, b))
+  @triangles += F64(grown.triangles() - @kept.triangles()) / two_kept
+  @wedges += F64(grown.wedges() - @kept.wedges()) / one_kept
+  for node in 0..nodes {
+    @triangles_at[node] += F64(grown.triangles_at(node) - @kept.triangles_at(node)) / two_kept
+  }
+
+  @whole.edges.push((a, b))
+  place = Int(random_byte) * (seen + 1) / 256
+  if seen < @budget { @kept = grown } else if place < @budget { @kept.edges[place] = (a, b) }
+}
+
+fn compare(budget: SmallBudget, arrivals: [Arrival]) {
+  var estimator = Estimator<Int>.new(budget, watch_list), model = Model { budget }
+  for Arrival { a, b, random_byte } in arrivals {
+    draw = F64(random_byte) / 256.0
+    if a == b {
+      expect estimator.add(a, b, draw) fails :self_loop
+    } else if model.kept.has(a, b) {
+      expect estimator.add(a, b, draw) fails :repeated_edge
+    } else {
+      estimator.add(a, b, draw)
+      model.add(a, b, random_byte)
+    }
+
+    expect_same(estimator, model)
+    expect estimator.is_exact() == (model.whole.edges.size <= budget + 1)
+    if estimator.is_exact() { expect_exact(estimator, model.whole) }
+  }
+}
+
+fn expect_same(estimator: Estimator<Int>, model: Model) {
+  expect estimator.edges_seen == model.whole.edges.size
+  expect estimator.sampled_edges().map(edge => (edge.a, edge.b)) == model.kept.edges
+  expect is_close(estimator.triangles.estimate(), model.triangles)
+  expect is_close(estimator.wedges.estimate(), model.wedges)
+  expect estimator.watched.keys() == watch_list
+  for node, stats in estimator.watched {
+    expect stats.degree == model.whole.edges.count(((a, b)) => a == node or b == node)
+    expect is_close(stats.triangles.estimate(), model.triangles_at[node])
+  }
+}
+
+fn expect_exact(estimator: Estimator<Int>, whole: Network) {
+  expect estimator.triangles.estimate() == F64(whole.triangles())
+  expect estimator.wedges.estimate() == F64(whole.wedges())
+  expect estimator.clustering() == ratio(3 * whole.triangles(), whole.wedges())
+  for node, stats in estimator.watched {
+    expect stats.triangles.estimate() == F64(whole.triangles_at(node))
+    expect stats.clustering() == ratio(whole.triangles_at(node), whole.wedges_at(node))
+  }
+}
+
+fn ratio(part: Int, whole: Int) -> F64? {
+  if whole == 0 { none } else { F64(part) / F64(whole) }
+}
+
+test "it agrees with the model" (budget: SmallBudget, arrivals: List<Arrival>) {
+  compare(budget, arrivals)
+}
+
+// Generated lists are seldom long enough to fill in a network.
+test "it agrees with the model on dense networks" {
+  budget = each(2..=22)
+  var rng = random.new(budget)
+  arrivals = List.filled_by(80, _ => Arrival {
+    a: rng.below(nodes),
+    b: rng.below(nodes),
+    random_byte: u8(rng.below(256)),
+  })
+
+  compare(budget, arrivals)
+}

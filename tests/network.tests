@@ -1,0 +1,30 @@
+// A whole network, stored as a list, with counts that try every choice of nodes.
+
+// Its nodes are the numbers from 0 up to `nodes`.
+pub data Network { nodes: Int, edges: List<(Int, Int)> = [] }
+
+pub fn Network.has(self, a: Int, b: Int) -> Bool { @edges.has((a, b)) or @edges.has((b, a)) }
+
+pub fn Network.all_nodes(self) -> List<Int> { List.filled_by(@nodes, node => node) }
+
+pub fn Network.degree(self, node: Int) -> Int { @all_nodes().count(other => @has(node, other)) }
+
+pub fn Network.wedges_at(self, node: Int) -> Int { @degree(node) * (@degree(node) - 1) / 2 }
+
+pub fn Network.triangles_at(self, node: Int) -> Int {
+  var triangles = 0
+  for a in 0..@nodes {
+    for b in 0..a {
+      if @has(node, a) and @has(node, b) and @has(a, b) { triangles += 1 }
+    }
+  }
+
+  triangles
+}
+
+pub fn Network.wedges(self) -> Int { @all_nodes().sum(node => @wedges_at(node)) }
+
+pub fn Network.triangles(self) -> Int { @all_nodes().sum(node => @triangles_at(node)) / 3 }
+
+// Whether two numbers differ only by rounding.
+pub fn is_close(a: F64, b: F64) -> Bool { (a - b).abs() <= 1e-10 * max(a, b) }
