@@ -7,6 +7,7 @@ type Neighbors<Node: Key + Copy + Owned> = Map<Node, Set<Node>>
 pub type Sample<Node: Key + Copy + Owned> {
   pub readonly edges: List<Edge<Node>>,
   neighbors: Neighbors<Node>,
+  evictions_since_trim: Size = 0,
 }
   claim is_simple(@edges)
   claim every a: Node {
@@ -64,6 +65,14 @@ pub fn Sample.replace(edit self, slot: Size, take edge: Edge<Node>) {
   list(edit @neighbors, edge.a, edge.b)
   list(edit @neighbors, edge.b, edge.a)
   @edges[slot] = edge
+
+  // A trim visits the whole sample, so at this rate it adds a constant cost to each eviction.
+  if @evictions_since_trim < @edges.size {
+    @evictions_since_trim += 1
+  } else {
+    trim(edit @neighbors)
+    @evictions_since_trim = 0
+  }
 }
 
 fn in_both<Node: Key + Copy + Owned>(few: Set<Node>, many: Set<Node>) -> List<Node> {
@@ -97,6 +106,19 @@ fn unlist<Node: Key + Copy + Owned>(edit neighbors: Neighbors<Node>, node: Node,
   edit others = neighbors[node]
   others.swap_remove(other)
   if others.is_empty() { neighbors.swap_remove(node) }
+}
+
+// Frees the sets' spare room. Without this, every hub that had once filled the sample would keep
+// that much memory until its last edge was evicted.
+fn trim<Node: Key + Copy + Owned>(edit neighbors: Neighbors<Node>) {
+  proved require every _, others in neighbors { others.size > 0 }
+  claim every a: Node {
+    every b: Node { is_listed(neighbors, a, b) == is_listed(old neighbors, a, b) }
+  }
+
+  claim every _, others in neighbors { others.size > 0 }
+
+  for _, edit others in neighbors { others.shrink_to_fit() }
 }
 
 spec fn is_listed<Node: Key + Copy + Owned>(
