@@ -17,6 +17,7 @@ pub fn Count.zero() -> Count { Count { found: 0, missed: 0.0 } }
 // An estimate of how many there are in the whole stream.
 pub fn Count.estimate(self) -> F64 {
   claim result >= F64(@found)
+  claim if @missed == 0.0 { result == F64(@found) }
 
   F64(@found) + @missed
 }
@@ -25,9 +26,7 @@ pub fn Count.estimate(self) -> F64 {
 pub fn increased(count: Count, more: Int, scale: Scale) -> Count {
   require more >= 0
 
-  claim result.found == count.found + more
-  claim if scale == 1.0 { result.missed == count.missed }
-  claim result.estimate() >= count.estimate()
+  claim result.grew_from(count, more, scale)
 
   found = count.found + more
   missed = count.missed + F64(more) * (scale - 1.0)
@@ -47,4 +46,14 @@ pub fn closed_share(closed: F64, wedges: F64) -> F64? {
   claim if result is some(share) { 0.0 <= share <= 1.0 }
 
   if wedges == 0.0 { none } else if closed >= wedges { 1.0 } else { closed / wedges }
+}
+
+pub spec fn Count.is_exactly(self, number: Int) -> Bool { @found == number and @missed == 0.0 }
+
+// Since `before`, exactly `more` were found, and the estimate didn't fall. If they needed no
+// scaling, nothing more is thought to have been missed.
+pub spec fn Count.grew_from(self, before: Count, more: Int, scale: F64) -> Bool {
+  @found == before.found + more
+    and @estimate() >= before.estimate()
+    and (scale != 1.0 or @missed == before.missed)
 }

@@ -8,6 +8,12 @@ pub spec fn Edge.joins(self, a: Node, b: Node) -> Bool {
   (@a == a and @b == b) or (@a == b and @b == a)
 }
 
+pub spec fn Edge.touches(self, node: Node) -> Bool { @a == node or @b == node }
+
+pub spec fn Edge.other_end(self, node: Node) -> Node {
+  if @a == node { @b } else { @a }
+}
+
 pub spec fn links<Node: Key + Copy + Owned>(edges: [Edge<Node>], a: Node, b: Node) -> Bool {
   any edge in edges { edge.joins(a, b) }
 }
@@ -17,6 +23,66 @@ pub spec fn is_simple<Node: Key + Copy + Owned>(edges: [Edge<Node>]) -> Bool {
   (every edge in edges { edge.a != edge.b }) and every i in 0..edges.size {
     every j in 0..i { not edges[j].joins(edges[i].a, edges[i].b) }
   }
+}
+
+pub spec fn degree_of<Node: Key + Copy + Owned>(edges: [Edge<Node>], node: Node) -> Int {
+  edges.count(edge => edge.touches(node))
+}
+
+// How many of a's edges lead to a neighbor of b.
+pub spec fn two_step_paths<Node: Key + Copy + Owned>(edges: [Edge<Node>], a: Node, b: Node) -> Int {
+  edges.count(edge => edge.touches(a) and links(edges, b, edge.other_end(a)))
+}
+
+// Each triangle is counted once, at the last of its three edges.
+pub spec fn triangles_in<Node: Key + Copy + Owned>(edges: [Edge<Node>]) -> Int {
+  last = edges.last() else return 0
+  earlier = edges[..edges.size - 1]
+  triangles_in(earlier) + two_step_paths(earlier, last.a, last.b)
+}
+
+// The triangles that have a node as a corner.
+pub spec fn triangles_at<Node: Key + Copy + Owned>(edges: [Edge<Node>], node: Node) -> Int {
+  last = edges.last() else return 0
+  earlier = edges[..edges.size - 1]
+  triangles_at(earlier, node) + closed_at(earlier, last.a, last.b, node)
+}
+
+// Of the triangles that a new edge between a and b would close, how many have a node as a corner.
+pub spec fn closed_at<Node: Key + Copy + Owned>(
+  edges: [Edge<Node>],
+  a: Node,
+  b: Node,
+  node: Node,
+) -> Int {
+  if node == a or node == b { return two_step_paths(edges, a, b) }
+  Int(links(edges, a, node) and links(edges, b, node))
+}
+
+// Each wedge is counted once, at the later of its two edges.
+pub spec fn wedges_in<Node: Key + Copy + Owned>(edges: [Edge<Node>]) -> Int {
+  last = edges.last() else return 0
+  earlier = edges[..edges.size - 1]
+  wedges_in(earlier) + degree_of(earlier, last.a) + degree_of(earlier, last.b)
+}
+
+// Counting some of a node's neighbors is the same as counting the edges that lead to them.
+pub proof fn one_edge_per_neighbor<Node: Key + Copy + Owned>(
+  edges: [Edge<Node>],
+  node: Node,
+  others: [Node],
+) {
+  require is_simple(edges), others.all_distinct(other => other)
+  require every other in others { links(edges, node, other) }
+  claim others.size == edges.count(edge => edge.touches(node) and others.has(edge.other_end(node)))
+
+  spec chosen = edges.filter(edge => edge.touches(node) and others.has(edge.other_end(node)))
+  spec ends = chosen.map(edge => edge.other_end(node))
+  prove is_simple(chosen)
+  prove every edge in chosen { edge.touches(node) and others.has(edge.other_end(node)) }
+  pigeonhole(chosen, edge => edge.other_end(node), others)
+  prove every other in others { links(chosen, node, other) }
+  pigeonhole(others, other => other, ends)
 }
 
 pub proof fn links_after_replacing<Node: Key + Copy + Owned>(
@@ -31,4 +97,29 @@ pub proof fn links_after_replacing<Node: Key + Copy + Owned>(
         == (edge.joins(a, b) or (links(edges, a, b) and not edges[slot].joins(a, b)))
     }
   }
+}
+
+pub proof fn one_path_per_corner<Node: Key + Copy + Owned>(
+  edges: [Edge<Node>],
+  a: Node,
+  b: Node,
+  corners: [Node],
+) {
+  require is_simple(edges), corners.all_distinct(node => node)
+  require every node: Node {
+    corners.has(node) == (links(edges, a, node) and links(edges, b, node))
+  }
+
+  claim corners.size == two_step_paths(edges, a, b)
+
+  one_edge_per_neighbor(edges, a, corners)
+  prove every edge in edges {
+    if edge.touches(a) { links(edges, a, edge.other_end(a)) }
+  }
+
+  count_same(
+    edges,
+    edge => edge.touches(a) and corners.has(edge.other_end(a)),
+    edge => edge.touches(a) and links(edges, b, edge.other_end(a)),
+  )
 }

@@ -1,6 +1,6 @@
 // The edges that have been kept, in numbered slots, with an index from each node to its neighbors.
 
-import ./graph { Edge, is_simple, links, links_after_replacing }
+import ./graph { Edge, degree_of, is_simple, links, two_step_paths }
 
 type Neighbors<Node: Key + Copy + Owned> = Map<Node, Set<Node>>
 
@@ -30,11 +30,31 @@ pub fn Sample.has(self, a: Node, b: Node) -> Bool {
 }
 
 // How many of the sampled edges touch a node.
-pub fn Sample.degree(self, node: Node) -> Size { @neighbors.get(node)?.size else 0 }
+pub fn Sample.degree(self, node: Node) -> Size {
+  claim result == degree_of(@edges, node)
+
+  prove every edge in @edges {
+    if edge.touches(node) { is_listed(@neighbors, node, edge.other_end(node)) }
+  }
+
+  others = @neighbors.get(node) else return 0
+  prove every other in others.keys() { is_listed(@neighbors, node, other) }
+  proof graph.one_edge_per_neighbor(@edges, node, others.keys())
+  others.size
+}
 
 // The nodes that are linked to both a and b. Each is the third corner of a triangle that an edge
 // between a and b would close.
 pub fn Sample.common_neighbors(self, a: Node, b: Node) -> List<Node> {
+  claim result.all_distinct(node => node)
+  claim every node: Node {
+    result.has(node) == (links(@edges, a, node) and links(@edges, b, node))
+  }
+
+  claim result.size == two_step_paths(@edges, a, b) by {
+    graph.one_path_per_corner(@edges, a, b, result)
+  }
+
   of_a = @neighbors.get(a) else return []
   of_b = @neighbors.get(b) else return []
 
@@ -58,7 +78,7 @@ pub fn Sample.replace(edit self, slot: Size, take edge: Edge<Node>) {
   proved require edge.a != edge.b and not links(@edges, edge.a, edge.b)
   claim @edges == (old @edges).with_item_at(slot, old edge)
 
-  proof links_after_replacing(@edges, slot, edge)
+  proof graph.links_after_replacing(@edges, slot, edge)
   evicted = @edges[slot]
   unlist(edit @neighbors, evicted.a, evicted.b)
   unlist(edit @neighbors, evicted.b, evicted.a)
@@ -76,6 +96,9 @@ pub fn Sample.replace(edit self, slot: Size, take edge: Edge<Node>) {
 }
 
 fn in_both<Node: Key + Copy + Owned>(few: Set<Node>, many: Set<Node>) -> List<Node> {
+  claim result.all_distinct(node => node)
+  claim every node: Node { result.has(node) == (few.has(node) and many.has(node)) }
+
   var both = List<Node>()
   for node in few {
     if many.has(node) { both.push(node) }

@@ -6,7 +6,9 @@
 pub module
 
 import ./count { closed_share, increased }
-import ./graph { links }
+import ./graph {
+  closed_at, degree_of, links, triangles_at, triangles_in, two_step_paths, wedges_in,
+}
 import ./reservoir { Draw, choose_slot, scale_for_one_edge, scale_for_two_edges }
 import ./sample { Sample }
 import ./watch { record_corners, record_end }
@@ -48,17 +50,38 @@ pub type Estimator<Node: Key + Copy + Owned> {
   pub readonly watched: Map<Node, NodeStats>,
 
   sample: Sample<Node>,
+
+  // Every edge that has been accepted. It's only for the claims, and takes no memory.
+  stream: ProofOnly<List<Edge<Node>>>,
 }
   // The sample fills its budget, and never exceeds it.
   claim @sample.edges.size == min(@edges_seen, @budget)
 
+  // While every edge fits, every edge is kept, and all the counts are exact.
+  claim if @edges_seen <= @budget { @sample.edges == @stream }
+  claim if @edges_seen <= @budget + 1 { @triangles.is_exactly(triangles_in(@stream)) }
+  claim if @edges_seen <= @budget + 1 { @wedges.is_exactly(wedges_in(@stream)) }
+  claim if @edges_seen <= @budget + 1 {
+    every node: Node {
+      if @watched.get(node) is some(stats) {
+        stats.triangles.is_exactly(triangles_at(@stream, node))
+      }
+    }
+  }
+
+  // A watched node's degree stays exact after that too.
+  claim every node: Node {
+    if @watched.get(node) is some(stats) { stats.degree == degree_of(@stream, node) }
+  }
+
 // The watch list can't be added to later, since a node's earlier edges would be gone by then.
 pub fn Estimator.new(budget: Budget, watch_list: [Node] = []) -> Estimator<Node> {
   claim result.budget == budget and result.edges_seen == 0
+  claim every node: Node { result.watched.has(node) == watch_list.has(node) }
 
   var watched = Map<Node, NodeStats>()
   for node in watch_list { watched[node] = NodeStats {} }
-  Estimator { budget, watched, sample: Sample.new() }
+  Estimator { budget, watched, sample: Sample.new(), stream: proof_only([]) }
 }
 
 // Counts what the undirected edge between a and b adds to the network, and then decides whether to
@@ -67,9 +90,31 @@ pub fn Estimator.new(budget: Budget, watch_list: [Node] = []) -> Estimator<Node>
 pub fn Estimator.add(edit self, a: Node, b: Node, random: F64) fails Refusal {
   claim fails == (a == b or not (0.0 <= random < 1.0) or links(old @sample.edges, a, b))
   claim if fails { identical(self, old self) } else { @edges_seen == old @edges_seen + 1 }
+  claim if succeeds { @stream == old @stream + [Edge { a, b }] }
   claim @budget == old @budget
+  claim every node: Node { @watched.has(node) == (old @watched).has(node) }
+
+  // Whatever the random number is, the edge counts every triangle that it closes in the sample as
+  // that was when it arrived.
+  claim if succeeds {
+    @triangles.found == old @triangles.found + two_step_paths(old @sample.edges, a, b)
+  }
+
+  claim every node: Node {
+    if succeeds and (old @watched).get(node) is some(before) {
+      @watched[node].triangles.found
+        == before.triangles.found + closed_at(old @sample.edges, a, b, node)
+    }
+  }
+
+  // No estimate ever goes down.
   claim @triangles.estimate() >= (old @triangles).estimate()
   claim @wedges.estimate() >= (old @wedges).estimate()
+  claim every node: Node {
+    if (old @watched).get(node) is some(before) {
+      @watched[node].triangles.estimate() >= before.triangles.estimate()
+    }
+  }
 
   if a == b { fail :self_loop }
   draw = Draw.of(random) else fail :bad_random
@@ -93,6 +138,7 @@ pub fn Estimator.add(edit self, a: Node, b: Node, random: F64) fails Refusal {
   }
 
   @edges_seen += 1
+  @stream = proof_only(@stream + [Edge { a, b }])
 }
 
 // How often two neighbors of a node are linked themselves, over the whole network. This is also

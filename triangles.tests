@@ -59,7 +59,9 @@ test "a refused edge changes nothing" {
     expect estimator.add(1, 3, random) fails :bad_random
   }
 
-  expect estimator == before
+  expect estimator.budget == before.budget and estimator.edges_seen == before.edges_seen
+  expect estimator.triangles == before.triangles and estimator.wedges == before.wedges
+  expect estimator.watched == before.watched and estimator.sample == before.sample
 }
 
 test "a repeat of an edge that wasn't kept can't be noticed" {

@@ -27,6 +27,16 @@ pub fn record_end<Node: Key + Copy + Owned>(
   closed: Size,
   scale: Scale,
 ) {
+  claim every node: Node { watched.has(node) == (old watched).has(node) }
+  claim every node: Node {
+    node == end or identical(watched.get(node), (old watched).get(node))
+  }
+
+  claim if (old watched).get(end) is some(before) {
+    watched[end].degree == before.degree + 1
+      and watched[end].triangles.grew_from(before.triangles, closed, scale)
+  }
+
   edit stats = watched.get(end) else return
   stats.degree += 1
   stats.triangles = increased(stats.triangles, closed, scale)
@@ -38,9 +48,32 @@ pub fn record_corners<Node: Key + Copy + Owned>(
   corners: [Node],
   scale: Scale,
 ) {
-  for corner in corners {
+  proved require corners.all_distinct(corner => corner)
+  claim has_recorded(watched, old watched, corners, scale)
+
+  for at, corner in corners {
+    invariant has_recorded(watched, old watched, corners[..at], scale)
+
     if edit watched.get(corner) is some(stats) {
       stats.triangles = increased(stats.triangles, 1, scale)
+    }
+  }
+}
+
+// Each watched corner has gained one triangle, and nothing else has changed.
+pub spec fn has_recorded<Node: Key + Copy + Owned>(
+  watched: Map<Node, NodeStats>,
+  earlier: Map<Node, NodeStats>,
+  corners: [Node],
+  scale: F64,
+) -> Bool {
+  every node: Node {
+    if earlier.get(node) is some(before) and corners.has(node) {
+      watched.get(node) is some(after)
+        and after.degree == before.degree
+        and after.triangles.grew_from(before.triangles, 1, scale)
+    } else {
+      identical(watched.get(node), earlier.get(node))
     }
   }
 }
