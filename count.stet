@@ -30,6 +30,8 @@ pub fn increased(count: Count, more: Int, scale: Scale) -> Count {
 
   found = count.found + more
   missed = count.missed + F64(more) * (scale - 1.0)
+
+  // Neither part falls, and rounding can't make their sum fall.
   prove missed >= count.missed
   prove F64(found) >= F64(count.found) >= 0.0
   prove F64(found) + missed >= F64(found) + count.missed

@@ -78,13 +78,11 @@ pub proof fn one_edge_per_neighbor<Node: Key + Copy + Owned>(
 
   spec chosen = edges.filter(edge => edge.touches(node) and others.has(edge.other_end(node)))
   spec ends = chosen.map(edge => edge.other_end(node))
-  prove is_simple(chosen)
-  prove every edge in chosen { edge.touches(node) and others.has(edge.other_end(node)) }
   pigeonhole(chosen, edge => edge.other_end(node), others)
-  prove every other in others { links(chosen, node, other) }
   pigeonhole(others, other => other, ends)
 }
 
+// An evicted edge's link is really gone, since no other edge repeats it.
 pub proof fn links_after_replacing<Node: Key + Copy + Owned>(
   edges: [Edge<Node>],
   slot: Int,
@@ -99,6 +97,7 @@ pub proof fn links_after_replacing<Node: Key + Copy + Owned>(
   }
 }
 
+// Each common neighbor of a and b is the middle of just one path between them.
 pub proof fn one_path_per_corner<Node: Key + Copy + Owned>(
   edges: [Edge<Node>],
   a: Node,
@@ -113,13 +112,4 @@ pub proof fn one_path_per_corner<Node: Key + Copy + Owned>(
   claim corners.size == two_step_paths(edges, a, b)
 
   one_edge_per_neighbor(edges, a, corners)
-  prove every edge in edges {
-    if edge.touches(a) { links(edges, a, edge.other_end(a)) }
-  }
-
-  count_same(
-    edges,
-    edge => edge.touches(a) and corners.has(edge.other_end(a)),
-    edge => edge.touches(a) and links(edges, b, edge.other_end(a)),
-  )
 }
