@@ -28,7 +28,7 @@ pub fn increased(count: Count, more: Int, scale: Scale) -> Count {
 
   claim result.grew_from(count, more, scale)
 
-  found = count.found + more
+  found = count.found.checked_add(more) else panic("a count has reached 2^63")
   missed = count.missed + F64(more) * (scale - 1.0)
 
   // Neither part falls, and rounding can't make their sum fall.

@@ -5,6 +5,9 @@
 
 pub module
 
+// A panic would lose a stream that can only be read once.
+must only panic explicitly
+
 import ./count { closed_share, increased }
 import ./graph {
   closed_at, degree_of, links, triangles_at, triangles_in, two_step_paths, wedges_in,
