@@ -11,5 +11,11 @@
 3. The sample never holds more edges than my budget.
 4. An edge's triangles are counted before it's considered for the sample, so it can't lose one by being dropped, or by evicting one of its sides.
 5. A triangle estimate never goes down, overall or for a node that I watch.
-6. Estimates are neither high nor low on average, if my random numbers are fair.
+6. Estimated counts are neither high nor low on average, if my random numbers are fair.
 7. A clustering ratio is between 0 and 1.
+
+## Other rules
+- If an edge has several faults, the refusal names the first of: a self-loop, a bad random number, a repeat.
+- Once the sample is full, the nth accepted edge takes slot floor(random × n) if that's under the budget, and is dropped otherwise.
+- The watch list is fixed at the start and keeps its order. A node that's listed twice is watched once, and one that never appears has counts of 0.
+- The demo skips blank lines and those that start with #, logs and skips a refused edge, and exits with 1 at any other line that isn't two names.
