@@ -97,6 +97,15 @@ pub fn Estimator.add(edit self, a: Node, b: Node, random: F64) fails Refusal {
   claim @budget == old @budget
   claim every node: Node { @watched.has(node) == (old @watched).has(node) }
 
+  // A refusal names the first of the edge's faults.
+  claim if a == b {
+    fails :self_loop
+  } else if not (0.0 <= random < 1.0) {
+    fails :bad_random
+  } else {
+    succeeds or fails :repeated_edge
+  }
+
   // Whatever the random number is, the edge counts every triangle that it closes in the sample as
   // that was when it arrived.
   claim if succeeds {

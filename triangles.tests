@@ -64,6 +64,13 @@ test "a refused edge changes nothing" {
   expect estimator.watched == before.watched and estimator.sample == before.sample
 }
 
+test "a refusal names a self-loop before a bad random number, and that before a repeat" {
+  var estimator = after([(1, 2), (2, 3)], budget: each(2, 9))
+  bad_random = each(-0.001, 1.0, 0.0 / 0.0)
+  expect estimator.add(2, 2, bad_random) fails :self_loop
+  expect estimator.add(1, 2, bad_random) fails :bad_random
+}
+
 test "a repeat of an edge that wasn't kept can't be noticed" {
   expect after([(1, 2), (2, 3), (4, 5), (4, 5)], budget: 2).edges_seen == 4
 }
