@@ -31,14 +31,14 @@ pub fn choose_slot(seen: Int, budget: Budget, draw: Draw) -> Int? {
 
 // One over the chance that a given earlier edge is in the sample.
 pub fn scale_for_one_edge(seen: Int, budget: Budget) -> Scale {
-  claim if seen <= budget { result == 1.0 }
+  claim if seen <= budget { result == 1.0 } else { is_about(result, F64(seen) / F64(budget)) }
 
   if seen <= budget { 1.0 } else { inverse_chance(budget, seen) }
 }
 
 // One over the chance that two given earlier edges are both in the sample.
 pub fn scale_for_two_edges(seen: Int, budget: Budget) -> Scale {
-  claim if seen <= budget { result == 1.0 }
+  claim if seen <= budget { result == 1.0 } else { is_about(result, pairs(seen) / pairs(budget)) }
 
   if seen <= budget { return 1.0 }
   inverse_chance(budget, seen) * inverse_chance(budget - 1, seen - 1)
@@ -49,6 +49,13 @@ fn inverse_chance(kept: Int, all: Int) -> F64 {
   require 1 <= kept < all
 
   claim 1.0 <= result <= 1e19  // No Int is that large.
+  claim (result - F64(all) / F64(kept)).abs() <= 2e-15 * result
 
   1.0 + F64(all - kept) / F64(kept)
 }
+
+// How many pairs can be chosen from some things.
+spec fn pairs(things: Int) -> F64 { F64(things) * F64(things - 1) / 2.0 }
+
+// They differ by no more than a few roundings can explain.
+spec fn is_about(actual: F64, ideal: F64) -> Bool { (actual - ideal).abs() <= 1e-14 * ideal }

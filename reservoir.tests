@@ -30,4 +30,16 @@ test "a scale is all the possible samples, over those that have the edges" {
   expect (scale_for_two_edges(seen, budget) - F64(samples.size) / F64(with_two)).abs() < 1e-12
 }
 
+test "a scale keeps growing with the stream, however long that is" {
+  (seen, budget, for_one, for_two) = each(
+    (10_000_000, 2, 5e6, 49_999_995e6),
+    (100_000_000, 100_000, 1000.0, 1_000_009.990_099_901),
+    (1_000_000_000_000, 1_000_000_000, 1000.0, 1_000_000.000_999),
+    (Int.max_value(), 2, F64(2).powi(62), F64(2).powi(125)),
+  )
+
+  expect (scale_for_one_edge(seen, budget) / for_one - 1.0).abs() < 1e-14
+  expect (scale_for_two_edges(seen, budget) / for_two - 1.0).abs() < 1e-14
+}
+
 expect scale_for_two_edges(Int.max_value(), 2).is_finite()
