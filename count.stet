@@ -52,10 +52,11 @@ pub fn closed_share(closed: F64, wedges: F64) -> F64? {
 
 pub spec fn Count.is_exactly(self, number: Int) -> Bool { @found == number and @missed == 0.0 }
 
-// Since `before`, exactly `more` were found, and the estimate didn't fall. If they needed no
-// scaling, nothing more is thought to have been missed.
+// Since `before`, exactly `more` were found, and the estimate didn't fall. Each stands for itself
+// and `scale - 1` that were missed, so if they needed no scaling, nothing more was missed.
 pub spec fn Count.grew_from(self, before: Count, more: Int, scale: F64) -> Bool {
   @found == before.found + more
+    and @missed == before.missed + F64(more) * (scale - 1.0)
     and @estimate() >= before.estimate()
     and (scale != 1.0 or @missed == before.missed)
 }

@@ -119,6 +119,26 @@ pub fn Estimator.add(edit self, a: Node, b: Node, random: F64) fails Refusal {
     }
   }
 
+  // Each of those stands for as many as it takes to make up for the chance that both of its other
+  // sides were kept.
+  spec triangle_scale = scale_for_two_edges(old @edges_seen, old @budget)
+  claim if succeeds {
+    @triangles.grew_from(old @triangles, two_step_paths(old @sample.edges, a, b), triangle_scale)
+  }
+
+  claim every node: Node {
+    if succeeds and (old @watched).get(node) is some(before) {
+      closed = closed_at(old @sample.edges, a, b, node)
+      @watched[node].triangles.grew_from(before.triangles, closed, triangle_scale)
+    }
+  }
+
+  // The edge makes a wedge with each sampled edge at either end, and only that one had to be kept.
+  claim if succeeds {
+    made = degree_of(old @sample.edges, a) + degree_of(old @sample.edges, b)
+    @wedges.grew_from(old @wedges, made, scale_for_one_edge(old @edges_seen, @budget))
+  }
+
   // No estimate ever goes down.
   claim @triangles.estimate() >= (old @triangles).estimate()
   claim @wedges.estimate() >= (old @wedges).estimate()

@@ -42,6 +42,20 @@ test "a triangle is scaled by the chance that both of its earlier sides were kep
   expect estimator.triangles.found == 1 and estimator.triangles.estimate() == 6.0
 }
 
+test "what's found after millions of edges is scaled by all of them" {
+  var estimator = after([(1, 2), (2, 3)], budget: 2, watch_list: [1, 2, 3])
+  for leaf in 2..2_000_000 { estimator.add(0, -leaf, drop_new) }
+  estimator.add(1, 3, drop_new)
+
+  // There are this many ways to keep two of two million edges.
+  samples = 1_999_999_000_000.0
+  expect estimator.triangles.found == 1 and estimator.triangles.estimate() == samples
+  expect estimator.watched.all((_, stats) => stats.triangles.estimate() == samples)
+
+  // The first wedge was certain, and each of the other two had one chance in a million.
+  expect estimator.wedges.found == 3 and estimator.wedges.estimate() == 2_000_001.0
+}
+
 test "an evicted edge closes no more triangles" {
   var estimator = after([(1, 2), (2, 3)], budget: 2)
   estimator.add(4, 5, evict_first)
