@@ -23,6 +23,12 @@ pub fn choose_slot(seen: Int, budget: Budget, draw: Draw) -> Int? {
   claim if seen < budget { result == seen }
   claim if result is some(slot) { 0 <= slot < budget }
 
+  // After that, each slot is chosen by an equal share of the draws, and the rest drop the edge.
+  claim if seen >= budget {
+    place = (draw * (F64(seen) + 1.0)).to_int()
+    if place is some(slot) and slot < budget { result == slot } else { result is none }
+  }
+
   if seen < budget { return seen }
 
   // The edge takes one of seen + 1 equally likely places, and the first few are the sample.

@@ -9,6 +9,11 @@ test "the eighth edge has one chance in eight of each slot" {
   expect choose_slot(7, 3, 0.37499) == 2
 }
 
+test "the trillionth edge has one chance in a trillion of each slot" {
+  slots = List.filled_by(5, place => choose_slot(999_999_999_999, 3, (F64(place) + 0.5) / 1e12))
+  expect slots == [0, 1, 2, none, none]
+}
+
 test "the largest draw drops an edge, however long the stream" {
   expect choose_slot(each(2, 3, 1 << 53, Int.max_value()), 2, 1.0 - F64.epsilon() / 2.0) is none
 }

@@ -139,6 +139,16 @@ pub fn Estimator.add(edit self, a: Node, b: Node, random: F64) fails Refusal {
     @wedges.grew_from(old @wedges, made, scale_for_one_edge(old @edges_seen, @budget))
   }
 
+  // The edge takes the slot that its random number chooses, if any, and no other slot changes.
+  claim if succeeds {
+    before = old @sample.edges
+    @sample.edges == match choose_slot(old @edges_seen, @budget, random) {
+      some(slot) if slot < before.size => before.with_item_at(slot, Edge { a, b })
+      some(_) => before + [Edge { a, b }]
+      none => before
+    }
+  }
+
   // No estimate ever goes down.
   claim @triangles.estimate() >= (old @triangles).estimate()
   claim @wedges.estimate() >= (old @wedges).estimate()
@@ -157,6 +167,7 @@ pub fn Estimator.add(edit self, a: Node, b: Node, random: F64) fails Refusal {
   @triangles = increased(@triangles, corners.size, scale)
   record_end(edit @watched, a, corners.size, scale)
   record_end(edit @watched, b, corners.size, scale)
+  prove not corners.has(a) and not corners.has(b)  // So no node's count is raised twice.
   record_corners(edit @watched, corners, scale)
 
   // Wedges come from the sample too, since an exact count would need every node's degree.
