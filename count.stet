@@ -4,13 +4,14 @@ import ./reservoir { Scale }
 
 // The part that's certain is kept as an integer, so that an exact count is never rounded.
 pub type Count {
-  // How many were found in the sample. The true number is at least this.
+  // How many were found in the sample. The true number is at least this, if no edge was repeated.
   pub readonly found: Int,
 
   // An estimate of how many more there were.
   pub readonly missed: F64,
 }
   claim @found >= 0 and @missed >= 0.0
+  claim if @found == 0 { @missed == 0.0 }
 
 pub fn Count.zero() -> Count { Count { found: 0, missed: 0.0 } }
 

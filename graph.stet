@@ -25,6 +25,10 @@ pub spec fn is_simple<Node: Key + Copy + Owned>(edges: [Edge<Node>]) -> Bool {
   }
 }
 
+pub spec fn is_part_of<Node: Key + Copy + Owned>(kept: [Edge<Node>], all: [Edge<Node>]) -> Bool {
+  every edge in kept { all.has(edge) }
+}
+
 pub spec fn degree_of<Node: Key + Copy + Owned>(edges: [Edge<Node>], node: Node) -> Int {
   edges.count(edge => edge.touches(node))
 }
@@ -112,4 +116,34 @@ pub proof fn one_path_per_corner<Node: Key + Copy + Owned>(
   claim corners.size == two_step_paths(edges, a, b)
 
   one_edge_per_neighbor(edges, a, corners)
+}
+
+// A new edge makes no more wedges or triangles with some of the edges than with all of them.
+pub proof fn part_has_no_more<Node: Key + Copy + Owned>(
+  kept: [Edge<Node>],
+  all: [Edge<Node>],
+  a: Node,
+  b: Node,
+) {
+  require is_simple(kept), is_part_of(kept, all)
+
+  claim degree_of(kept, a) <= degree_of(all, a) and degree_of(kept, b) <= degree_of(all, b)
+  claim two_step_paths(kept, a, b) <= two_step_paths(all, a, b)
+  claim every node: Node { closed_at(kept, a, b, node) <= closed_at(all, a, b, node) }
+
+  pigeonhole(
+    kept.filter(edge => edge.touches(a)),
+    edge => edge,
+    all.filter(edge => edge.touches(a)),
+  )
+  pigeonhole(
+    kept.filter(edge => edge.touches(b)),
+    edge => edge,
+    all.filter(edge => edge.touches(b)),
+  )
+  pigeonhole(
+    kept.filter(edge => edge.touches(a) and links(kept, b, edge.other_end(a))),
+    edge => edge,
+    all.filter(edge => edge.touches(a) and links(all, b, edge.other_end(a))),
+  )
 }

@@ -10,7 +10,7 @@ must only panic explicitly
 
 import ./count { closed_share, increased }
 import ./graph {
-  closed_at, degree_of, links, triangles_at, triangles_in, two_step_paths, wedges_in,
+  closed_at, degree_of, is_part_of, links, triangles_at, triangles_in, two_step_paths, wedges_in,
 }
 import ./reservoir { Draw, choose_slot, scale_for_one_edge, scale_for_two_edges }
 import ./sample { Sample }
@@ -76,6 +76,16 @@ pub type Estimator<Node: Key + Copy + Owned> {
   claim every node: Node {
     if @watched.get(node) is some(stats) { stats.degree == degree_of(@stream, node) }
   }
+
+  // Nothing is ever found that isn't there, and a network without triangles isn't said to have any.
+  claim is_part_of(@sample.edges, @stream)
+  claim @triangles.found <= triangles_in(@stream)
+  claim @wedges.found <= wedges_in(@stream)
+  claim every node: Node {
+    if @watched.get(node) is some(stats) { stats.triangles.found <= triangles_at(@stream, node) }
+  }
+
+  claim if triangles_in(@stream) == 0 { @triangles.is_exactly(0) }
 
 // The watch list can't be added to later, since a node's earlier edges would be gone by then.
 pub fn Estimator.new(budget: Budget, watch_list: [Node] = []) -> Estimator<Node> {
@@ -162,6 +172,7 @@ pub fn Estimator.add(edit self, a: Node, b: Node, random: F64) fails Refusal {
   draw = Draw.of(random) else fail :bad_random
   if @sample.has(a, b) { fail :repeated_edge }
 
+  proof graph.part_has_no_more(@sample.edges, @stream, a, b)
   corners = @sample.common_neighbors(a, b)
   scale = scale_for_two_edges(@edges_seen, @budget)
   @triangles = increased(@triangles, corners.size, scale)

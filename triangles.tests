@@ -89,6 +89,11 @@ test "a repeat of an edge that wasn't kept can't be noticed" {
   expect after([(1, 2), (2, 3), (4, 5), (4, 5)], budget: 2).edges_seen == 4
 }
 
+test "a repeat that isn't noticed finds its triangle again" {
+  estimator = after([(1, 2), (2, 3), (3, 1), (1, 3)], budget: 2)
+  expect estimator.triangles.found == 2 and not estimator.is_exact()
+}
+
 test "nodes can be names" {
   var estimator = Estimator<Text>.new(10)
   for (a, b) in [("ann", "bo"), ("bo", "cy"), ("cy", "ann")] { estimator.add(a, b, 0.5) }

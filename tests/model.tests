@@ -15,6 +15,7 @@ type Model {
   budget: Int,
   whole: Network = Network { nodes },
   kept: Network = Network { nodes },
+  has_repeat: Bool = false,
   triangles: F64 = 0.0,
   wedges: F64 = 0.0,
   triangles_at: [F64; nodes] = [0.0; nodes],
@@ -33,6 +34,7 @@ fn Model.add(edit self, a: Int, b: Int, random_byte: u8) {
     @triangles_at[node] += F64(grown.triangles_at(node) - @kept.triangles_at(node)) / two_kept
   }
 
+  if @whole.has(a, b) { @has_repeat = true }
   @whole.edges.push((a, b))
   place = Int(random_byte) * (seen + 1) / 256
   if seen < @budget { @kept = grown } else if place < @budget { @kept.edges[place] = (a, b) }
@@ -52,6 +54,7 @@ fn compare(budget: SmallBudget, arrivals: [Arrival]) {
     }
 
     expect_same(estimator, model)
+    if not model.has_repeat { expect_no_more_found(estimator, model.whole) }
     expect estimator.is_exact() == (model.whole.edges.size <= budget + 1)
     if estimator.is_exact() { expect_exact(estimator, model.whole) }
   }
@@ -67,6 +70,11 @@ fn expect_same(estimator: Estimator<Int>, model: Model) {
     expect stats.degree == model.whole.edges.count(((a, b)) => a == node or b == node)
     expect is_close(stats.triangles.estimate(), model.triangles_at[node])
   }
+}
+
+fn expect_no_more_found(estimator: Estimator<Int>, whole: Network) {
+  expect estimator.triangles.found <= whole.triangles() and estimator.wedges.found <= whole.wedges()
+  for node, stats in estimator.watched { expect stats.triangles.found <= whole.triangles_at(node) }
 }
 
 fn expect_exact(estimator: Estimator<Int>, whole: Network) {
