@@ -7,6 +7,9 @@ import ./network { Network, is_close }
 const nodes = 7
 const watch_list: List<Int> = [0, 2, 3, 6]
 
+// The same nodes as Text, with names that are easily confused.
+const names: List<Text> = ["", "a", "A", "a ", "á", "a".repeat(99) + "1", "a".repeat(99) + "2"]
+
 type Node = Int where 0 <= it < nodes
 type SmallBudget = Int where 2 <= it <= 22
 data Arrival { a: Node, b: Node, random_byte: u8 }
@@ -42,18 +45,23 @@ fn Model.add(edit self, a: Int, b: Int, random_byte: u8) {
 
 fn compare(budget: SmallBudget, arrivals: [Arrival]) {
   var estimator = Estimator<Int>.new(budget, watch_list), model = Model { budget }
+  var named = Estimator<Text>.new(budget, watch_list.map(node => names[node]))
   for Arrival { a, b, random_byte } in arrivals {
     draw = F64(random_byte) / 256.0
     if a == b {
       expect estimator.add(a, b, draw) fails :self_loop
+      expect named.add(names[a], names[b], draw) fails :self_loop
     } else if model.kept.has(a, b) {
       expect estimator.add(a, b, draw) fails :repeated_edge
+      expect named.add(names[a], names[b], draw) fails :repeated_edge
     } else {
       estimator.add(a, b, draw)
+      named.add(names[a], names[b], draw)
       model.add(a, b, random_byte)
     }
 
     expect_same(estimator, model)
+    expect_same_by_name(named, estimator)
     if not model.has_repeat { expect_no_more_found(estimator, model.whole) }
     expect estimator.is_exact() == (model.whole.edges.size <= budget + 1)
     if estimator.is_exact() { expect_exact(estimator, model.whole) }
@@ -70,6 +78,14 @@ fn expect_same(estimator: Estimator<Int>, model: Model) {
     expect stats.degree == model.whole.edges.count(((a, b)) => a == node or b == node)
     expect is_close(stats.triangles.estimate(), model.triangles_at[node])
   }
+}
+
+fn expect_same_by_name(named: Estimator<Text>, numbered: Estimator<Int>) {
+  expect named.sampled_edges().map(edge => (edge.a, edge.b))
+    == numbered.sampled_edges().map(edge => (names[edge.a], names[edge.b]))
+  expect named.triangles == numbered.triangles and named.wedges == numbered.wedges
+  expect named.watched.keys() == watch_list.map(node => names[node])
+  expect named.watched.values() == numbered.watched.values()
 }
 
 fn expect_no_more_found(estimator: Estimator<Int>, whole: Network) {

@@ -1,0 +1,20 @@
+// Generic code is only proved for the types that it's used with. This file uses all of an Estimator
+// with Int and Text nodes, so that those proofs don't depend on what the demo and benchmark call.
+
+import ./triangles { Budget, Estimator }
+
+pub fn with_int_nodes(budget: Budget, a: Int, b: Int, random: F64) {
+  use_every_method<Int>(budget, a, b, random)
+}
+
+pub fn with_text_nodes(budget: Budget, a: Text, b: Text, random: F64) {
+  use_every_method<Text>(budget, a, b, random)
+}
+
+fn use_every_method<Node: Key + Copy + Owned>(budget: Budget, a: Node, b: Node, random: F64) {
+  var estimator = Estimator<Node>.new(budget)
+  estimator.add(a, b, random)
+  _ = estimator.clustering()
+  _ = estimator.is_exact()
+  _ = estimator.sampled_edges()
+}
