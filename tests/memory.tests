@@ -1,0 +1,56 @@
+// Checks that memory depends on the budget, and not on the stream. Each test fails if its work asks
+// for more heap than the limit.
+
+import random
+import tasks
+import triangles { Estimator }
+
+const budget = 2000
+
+// A sample of that size needs less than half of this.
+const limits = tasks.Limits { memory: 3 << 20 }
+
+// Adds an edge with a random number that puts it in the given slot, if the sample is full.
+fn add_at(edit estimator: Estimator<Int>, slot: Int, a: Int, b: Int) {
+  estimator.add(a, b, (F64(slot) + 0.5) / F64(estimator.edges_seen + 1))
+}
+
+// If each hub kept the room that it once needed, this would take over 16 MB.
+test "a hub that fades from the sample gives its memory back" {
+  hubs = 300
+  hubs_left = tasks.isolated(limits, () => {
+    var estimator = Estimator<Int>.new(budget)
+    for leaf in 1..=budget { estimator.add(0, -leaf, 0.0) }
+
+    // Each hub takes over the whole sample, but for one edge of each hub before it.
+    for hub in 1..hubs {
+      for slot in hub..budget { add_at(edit estimator, slot, hub, -slot) }
+    }
+
+    Set.of(estimator.sampled_edges().map(edge => edge.a)).size
+  })
+
+  expect hubs_left == hubs
+}
+
+test "a node that leaves the sample gives its memory back" {
+  edges = 200_000
+  oldest_left = tasks.isolated(limits, () => {
+    var estimator = Estimator<Int>.new(budget)
+    for node in 0..edges { add_at(edit estimator, node % budget, node, -1 - node) }
+    estimator.sampled_edges().map(edge => edge.a).min()
+  })
+
+  expect oldest_left == edges - budget
+}
+
+test "a long stream of new names takes no more memory than its sample" {
+  edges = 200_000
+  edges_seen = tasks.isolated(limits, () => {
+    var estimator = Estimator<Text>.new(budget, ["hub"]), rng = random.new(1)
+    for leaf in 0..edges { estimator.add("hub", "leaf {leaf}", rng.float()) }
+    estimator.edges_seen
+  })
+
+  expect edges_seen == edges
+}
