@@ -78,6 +78,14 @@ pub fn Sample.replace(edit self, slot: Size, take edge: Edge<Node>) {
   proved require edge.a != edge.b and not links(@edges, edge.a, edge.b)
   claim @edges == (old @edges).with_item_at(slot, old edge)
 
+  // Trims are a sample's worth of evictions apart. Fewer would hold on to memory, and more would
+  // slow every eviction down.
+  claim if old @evictions_since_trim < @edges.size {
+    trim never called and @evictions_since_trim == old @evictions_since_trim + 1
+  } else {
+    trim called and @evictions_since_trim == 0
+  }
+
   proof graph.links_after_replacing(@edges, slot, edge)
   evicted = @edges[slot]
   unlist(edit @neighbors, evicted.a, evicted.b)
@@ -96,6 +104,7 @@ pub fn Sample.replace(edit self, slot: Size, take edge: Edge<Node>) {
 }
 
 fn in_both<Node: Key + Copy + Owned>(few: Set<Node>, many: Set<Node>) -> List<Node> {
+  proved require few.size <= many.size
   claim result.all_distinct(node => node)
   claim every node: Node { result.has(node) == (few.has(node) and many.has(node)) }
 
