@@ -47,6 +47,7 @@ pub fn closed_share(closed: F64, wedges: F64) -> F64? {
 
   claim (result is none) == (wedges == 0.0)
   claim if result is some(share) { 0.0 <= share <= 1.0 }
+  claim if result is some(share) { is_capped_ratio(share, closed, wedges) }
 
   if wedges == 0.0 { none } else if closed >= wedges { 1.0 } else { closed / wedges }
 }
@@ -60,4 +61,9 @@ pub spec fn Count.grew_from(self, before: Count, more: Int, scale: F64) -> Bool 
     and @missed == before.missed + F64(more) * (scale - 1.0)
     and @estimate() >= before.estimate()
     and (scale != 1.0 or @missed == before.missed)
+}
+
+// The ratio is part / whole, or 1 if that's less.
+pub spec fn is_capped_ratio(ratio: F64, part: F64, whole: F64) -> Bool {
+  if part < whole { ratio == part / whole } else { ratio == 1.0 }
 }

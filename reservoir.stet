@@ -61,7 +61,7 @@ fn inverse_chance(kept: Int, all: Int) -> F64 {
 }
 
 // How many pairs can be chosen from some things.
-spec fn pairs(things: Int) -> F64 { F64(things) * F64(things - 1) / 2.0 }
+pub spec fn pairs(things: Int) -> F64 { F64(things) * F64(things - 1) / 2.0 }
 
 // They differ by no more than a few roundings can explain.
 spec fn is_about(actual: F64, ideal: F64) -> Bool { (actual - ideal).abs() <= 1e-14 * ideal }

@@ -8,7 +8,7 @@ pub module
 // A panic would lose a stream that can only be read once.
 must only panic explicitly
 
-import ./count { closed_share, increased }
+import ./count { closed_share, increased, is_capped_ratio }
 import ./graph {
   closed_at, degree_of, is_part_of, links, triangles_at, triangles_in, two_step_paths, wedges_in,
 }
@@ -198,7 +198,11 @@ pub fn Estimator.add(edit self, a: Node, b: Node, random: F64) fails Refusal {
 // How often two neighbors of a node are linked themselves, over the whole network. This is also
 // called transitivity. It's none until a wedge has been found.
 pub fn Estimator.clustering(self) -> F64? {
+  claim (result is none) == (@wedges.found == 0)
   claim if result is some(ratio) { 0.0 <= ratio <= 1.0 }
+  claim if result is some(ratio) {
+    is_capped_ratio(ratio, 3.0 * @triangles.estimate(), @wedges.estimate())
+  }
 
   // A triangle closes a wedge at each of its corners.
   closed_share(3.0 * @triangles.estimate(), @wedges.estimate())

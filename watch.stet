@@ -1,7 +1,7 @@
 // The counts that are kept for each node on the watch list.
 
-import ./count { Count, closed_share, increased }
-import ./reservoir { Scale }
+import ./count { Count, closed_share, increased, is_capped_ratio }
+import ./reservoir { Scale, pairs }
 
 pub data NodeStats {
   // How many edges touch the node. This is always exact, since it doesn't depend on the sample.
@@ -15,6 +15,9 @@ pub data NodeStats {
 pub fn NodeStats.clustering(self) -> F64? {
   claim (result is none) == (@degree < 2)
   claim if result is some(ratio) { 0.0 <= ratio <= 1.0 }
+  claim if result is some(ratio) {
+    is_capped_ratio(ratio, @triangles.estimate(), pairs(@degree))
+  }
 
   if @degree < 2 { return none }
   closed_share(@triangles.estimate(), F64(@degree) * F64(@degree - 1) / 2.0)

@@ -73,11 +73,19 @@ fn expect_same(estimator: Estimator<Int>, model: Model) {
   expect estimator.sampled_edges().map(edge => (edge.a, edge.b)) == model.kept.edges
   expect is_close(estimator.triangles.estimate(), model.triangles)
   expect is_close(estimator.wedges.estimate(), model.wedges)
+  expect_share(estimator.clustering(), 3.0 * model.triangles, model.wedges)
   expect estimator.watched.keys() == watch_list
   for node, stats in estimator.watched {
     expect stats.degree == model.whole.edges.count(((a, b)) => a == node or b == node)
     expect is_close(stats.triangles.estimate(), model.triangles_at[node])
+    pairs = stats.degree * (stats.degree - 1) / 2
+    expect_share(stats.clustering(), model.triangles_at[node], F64(pairs))
   }
+}
+
+fn expect_share(share: F64?, part: F64, whole: F64) {
+  expect (share is none) == (whole == 0.0)
+  if share is some(given) { expect is_close(given, min(part / whole, 1.0)) }
 }
 
 fn expect_same_by_name(named: Estimator<Text>, numbered: Estimator<Int>) {
