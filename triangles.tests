@@ -132,6 +132,10 @@ test "the watch list may repeat a node, or name one that never comes" {
   expect watched[9] == NodeStats {} and watched[0].triangles.found == 1
 }
 
+test "a node that's listed twice keeps its first place" {
+  expect after([], budget: 2, watch_list: [9, 0, 5, 9]).watched.keys() == [9, 0, 5]
+}
+
 test "all three corners get a triangle's scale, and their degrees stay exact" {
   corner = each(1..=3)
   edges = [(1, 2), (2, 3), (corner, 5), (6, 7), (1, 3)]

@@ -16,3 +16,36 @@ test "a line that isn't an edge stops it" with Stdin = FakeStdin.new("ann bo\ncy
   expect main() == 1
   expect Console.out.is_empty()
 }
+
+test "a refused edge is logged with its line" with Stdin = FakeStdin.new("a b\n\nb b\nb a\n") {
+  expect main() == 0
+  expect Log.lines == [
+    "skipped line 3: an edge can't join a node to itself",
+    "skipped line 4: the edge has already been added",
+  ]
+}
+
+test "a third name stops it" with Stdin = FakeStdin.new("ann bo\nann bo cy\n") {
+  expect main() == 1
+  expect Console.out.is_empty() and Log.lines == ["line 2: expected two names"]
+}
+
+test "a line that isn't UTF-8 stops it" with Stdin = FakeStdin.new(['a', ' ', 0xff]) {
+  expect main() == 1
+  expect Console.out.is_empty() and Log.lines == ["line 1: it isn't UTF-8"]
+}
+
+// A triangle, and then more edges at one of its corners.
+fn triangle_with_leaves(edges: Int) -> Text {
+  "ann bo\nbo cy\ncy ann\n" + List.filled_by(edges - 3, leaf => "cy {leaf}\n").join("")
+}
+
+test "past its budget, it says that the counts are estimated"
+    with Stdin = FakeStdin.new(triangle_with_leaves(budget + 2)) {
+  expect main() == 0
+  expect Console.out.utf8_lossy().lines() == [
+    "edges 100002, triangles 1, clustering 0.000 (estimated)",
+    "cy: degree 100001, triangles 1, clustering 0.000",
+    "di: degree 0, triangles 0, clustering undefined",
+  ]
+}
