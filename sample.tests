@@ -1,4 +1,7 @@
 fn sample_of(pairs: [(Int, Int)]) -> Sample<Int> {
+  require pairs.all(((a, b)) => a != b)
+  require Set.of(pairs.map(((a, b)) => (min(a, b), max(a, b)))).size == pairs.size
+
   var sample = Sample<Int>.new()
   for (a, b) in pairs { sample.push(Edge { a, b }) }
   sample
