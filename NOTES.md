@@ -13,6 +13,8 @@
 5. A triangle estimate never goes down, overall or for a node that I watch.
 6. Estimated counts are neither high nor low on average, if my random numbers are fair.
 7. A clustering ratio is between 0 and 1.
+8. If I send each edge once, no more triangles or wedges are `found` than there really are.
+9. Memory depends on my budget and my watch list, and not on how long the stream is.
 
 ## Other rules
 - If an edge has several faults, the refusal names the first of: a self-loop, a bad random number, a repeat.

@@ -53,16 +53,21 @@ Memory depends on the budget and the watch list, and not on the stream's length.
 | 1,000,000 | 22 s | 275 MB | 0.3% |
 
 ## What's proved
-These are proved for Int nodes, with any edges and any random numbers.
+These are proved for Int and Text nodes, with any edges and any random numbers, however long the stream.
 - While `is_exact()`, the counts of triangles and wedges are exact, and so are each watched node's triangles: `found` is the true number, and `missed` is 0. A watched node's degree is always the number of accepted edges that touch it.
-- An edge is refused exactly when it's a self-loop, is already in the sample or has a bad random number. A refusal changes nothing.
-- The sample holds every edge until it reaches its budget, and exactly that many afterward.
-- Each edge adds to `found` all the triangles that it closes in the sample as it was on arrival, overall and at watched nodes, whatever is then dropped or evicted.
+- After that, `found` is never more than the true number, so long as no edge is repeated. If nothing was found, the estimate is 0, so a network without triangles is never said to have any.
+- An edge is refused exactly when it's a self-loop, has a bad random number or is already in the sample, and the refusal names the first of those that applies. A refusal changes nothing.
+- The sample holds every edge until it reaches its budget, and exactly that many afterward. The nth edge then takes slot floor(random × n), or is dropped if there's no such slot. No other slot changes.
+- Each edge adds to `found` just the triangles and wedges that it makes with the sample as it was on arrival, whatever is then dropped or evicted. The same goes for a watched node's triangles.
+- Each of those adds its scale, less 1, to `missed`. The scale is 1 while all the earlier edges are in the sample. After that, with n earlier edges and a budget of m, it's n / m for a wedge and n(n − 1) / (m(m − 1)) for a triangle, to one part in 10^14.
 - No estimate of triangles or wedges ever goes down, even by rounding.
-- A clustering ratio is between 0 and 1.
+- The overall clustering ratio is three times the estimate of triangles over that of wedges, and a node's is its estimate of triangles over its pairs of neighbors. Each is capped at 1, is never negative, and is none exactly when it would divide by 0.
+
+The proofs stop at other types of node, which run the same code but aren't covered here, and they set no bound on the rounding that builds up as floats are added to `missed`.
 
 ## What's only tested or checked
-- That sampling is fair and the scaling is right. Tests compare each step with a slow model, average the estimates over every possible sample of a small network, and check the error on a large one.
-- The values of the clustering ratios, and which reason a refusal gives.
-- Time and memory were measured by hand.
+- That those slots and scales make the estimates right on average. Tests compare each step with a slow model, for Int and Text nodes, average the estimates over every possible sample of a small network, and check the error on streams of up to 100 million edges. Nothing checks that your random numbers are fair.
+- That memory doesn't grow with the stream. Tests run hubs that fade, and long streams of new nodes, under a limit on the heap. How often spare room is trimmed is proved, but that this frees it is only tested.
+- The watch list's order, and the demo.
+- The times and sizes under Cost were measured by hand.
 - A count that reached 2^63 would panic. That's checked at run time, and can't happen while the number of edges times the budget is less than that.
