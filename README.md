@@ -53,7 +53,7 @@ Memory depends on the budget and the watch list, and not on the stream's length.
 | 1,000,000 | 22 s | 275 MB | 0.3% |
 
 ## What's proved
-These are proved for Int and Text nodes, with any edges and any random numbers, however long the stream.
+These are proved for Int, Text and `(Int, Text)` nodes, with any edges and any random numbers, however long the stream.
 - While `is_exact()`, the counts of triangles and wedges are exact, and so are each watched node's triangles: `found` is the true number, and `missed` is 0. A watched node's degree is always the number of accepted edges that touch it.
 - After that, `found` is never more than the true number, so long as no edge is repeated. If nothing was found, the estimate is 0, so a network without triangles is never said to have any.
 - An edge is refused exactly when it's a self-loop, has a bad random number or is already in the sample, and the refusal names the first of those that applies. A refusal changes nothing.

@@ -11,6 +11,12 @@ pub fn with_text_nodes(budget: Budget, a: Text, b: Text, random: F64) {
   use_every_method<Text>(budget, a, b, random)
 }
 
+// An importer repeats some of these proofs for its own type of node. They take longer for a key
+// that has several parts, so this shows if one has come too near the prover's limit.
+pub fn with_tuple_nodes(budget: Budget, a: (Int, Text), b: (Int, Text), random: F64) {
+  use_every_method<(Int, Text)>(budget, a, b, random)
+}
+
 fn use_every_method<Node: Key + Copy + Owned>(budget: Budget, a: Node, b: Node, random: F64) {
   var estimator = Estimator<Node>.new(budget)
   estimator.add(a, b, random)

@@ -15,7 +15,7 @@ pub type Sample<Node: Key + Copy + Owned> {
   }
 
   // A node is forgotten with its last edge, or memory would grow with the stream.
-  claim every _, others in @neighbors { others.size > 0 }
+  claim none_is_empty(@neighbors)
 
 pub fn Sample.new() -> Sample<Node> {
   claim result.edges.size == 0
@@ -123,6 +123,8 @@ fn list<Node: Key + Copy + Owned>(edit neighbors: Neighbors<Node>, node: Node, o
     }
   }
 
+  claim if none_is_empty(old neighbors) { none_is_empty(neighbors) }
+
   neighbors.get_or_insert(node, Set()).add(other)
 }
 
@@ -135,6 +137,8 @@ fn unlist<Node: Key + Copy + Owned>(edit neighbors: Neighbors<Node>, node: Node,
     }
   }
 
+  claim if none_is_empty(old neighbors) { none_is_empty(neighbors) }
+
   edit others = neighbors[node]
   others.swap_remove(other)
   if others.is_empty() { neighbors.swap_remove(node) }
@@ -143,12 +147,12 @@ fn unlist<Node: Key + Copy + Owned>(edit neighbors: Neighbors<Node>, node: Node,
 // Frees the sets' spare room. Without this, every hub that had once filled the sample would keep
 // that much memory until its last edge was evicted.
 fn trim<Node: Key + Copy + Owned>(edit neighbors: Neighbors<Node>) {
-  proved require every _, others in neighbors { others.size > 0 }
+  proved require none_is_empty(neighbors)
   claim every a: Node {
     every b: Node { is_listed(neighbors, a, b) == is_listed(old neighbors, a, b) }
   }
 
-  claim every _, others in neighbors { others.size > 0 }
+  claim none_is_empty(neighbors)
 
   for _, edit others in neighbors { others.shrink_to_fit() }
 }
@@ -159,4 +163,8 @@ spec fn is_listed<Node: Key + Copy + Owned>(
   other: Node,
 ) -> Bool {
   neighbors.get(node) is some(others) and others.has(other)
+}
+
+spec fn none_is_empty<Node: Key + Copy + Owned>(neighbors: Neighbors<Node>) -> Bool {
+  every _, others in neighbors { others.size > 0 }
 }
