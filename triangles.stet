@@ -178,8 +178,10 @@ pub fn Estimator.add(edit self, a: Node, b: Node, random: F64) fails Refusal {
   @triangles = increased(@triangles, corners.size, scale)
   record_end(edit @watched, a, corners.size, scale)
   record_end(edit @watched, b, corners.size, scale)
-  prove not corners.has(a) and not corners.has(b)  // So no node's count is raised twice.
   record_corners(edit @watched, corners, scale)
+
+  // Leaving the other nodes alone is the same as adding no triangles to them.
+  prove every same: Count { same.grew_from(same, 0, scale) }
 
   // Wedges come from the sample too, since an exact count would need every node's degree.
   adjacent = @sample.degree(a) + @sample.degree(b)
