@@ -86,6 +86,7 @@ pub fn Sample.replace(edit self, slot: Size, take edge: Edge<Node>) {
     trim called and @evictions_since_trim == 0
   }
 
+  // It's safe to unlist the evicted edge, since no other slot holds the same link.
   proof graph.links_after_replacing(@edges, slot, edge)
   evicted = @edges[slot]
   unlist(edit @neighbors, evicted.a, evicted.b)
