@@ -17,6 +17,7 @@ pub fn with_tuple_nodes(budget: Budget, a: (Int, Text), b: (Int, Text), random: 
   use_every_method<(Int, Text)>(budget, a, b, random)
 }
 
+// test/importer.sh also calls this from another project, so add each new method here.
 fn use_every_method<Node: Key + Copy + Owned>(budget: Budget, a: Node, b: Node, random: F64) {
   var estimator = Estimator<Node>.new(budget)
   estimator.add(a, b, random)

@@ -15,3 +15,20 @@ sed -n '/^```stet$/,/^```$/p' "$package/README.md" | grep -v '^```' > src/main.s
 stet release
 out/main > printed.txt
 printf 'triangles: 1\nclustering: 0.6\ntriangles at 3: 1\n' | diff - printed.txt
+
+# Every method, with proved.stet's types of node and with one that only the importer knows.
+sed 's|^import \./triangles|import graphs/triangles|' "$package/proved.stet" > src/main.stet
+cat >> src/main.stet <<'END'
+
+data Account { site: Text, id: u32 }
+type Party = person(Account) | page(List<u8>) | nobody
+
+fn main() {
+  with_int_nodes(2, 1, 2, 0.5)
+  with_text_nodes(2, "a", "b", 0.5)
+  with_tuple_nodes(2, (1, "a"), (2, "b"), 0.5)
+  use_every_method<Party>(2, :person(Account { site: "a", id: 1 }), :nobody, 0.5)
+}
+END
+stet release
+out/main
