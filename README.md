@@ -68,6 +68,7 @@ The proofs stop at other types of node, which run the same code but aren't cover
 ## What's only tested or checked
 - That those slots and scales make the estimates right on average. Tests compare each step with a slow model, for Int and Text nodes, average the estimates over every possible sample of a small network, and check the error on streams of up to 100 million edges. Nothing checks that your random numbers are fair.
 - That memory doesn't grow with the stream. Tests run hubs that fade, and long streams of new nodes, under a limit on the heap. How often spare room is trimmed is proved, but that this frees it is only tested.
+- That a program which imports the package passes `stet release`. A script tries the example above, and every method with four types of node.
 - The watch list's order, and the demo.
 - The times and sizes under Cost were measured by hand.
-- A count that reached 2^63 would panic. That's checked at run time, and can't happen while the number of edges times the budget is less than that.
+- It would panic after 2^56 edges, or if a count reached 2^63. Both are checked at run time, and no count can get there while the number of edges times the budget is less than 2^63.

@@ -52,6 +52,11 @@ pub fn closed_share(closed: F64, wedges: F64) -> F64? {
   if wedges == 0.0 { none } else if closed >= wedges { 1.0 } else { closed / wedges }
 }
 
+// The share of a network's wedges that are closed. A triangle closes one at each of its corners.
+pub fn transitivity(triangles: Count, wedges: Count) -> F64? {
+  closed_share(3.0 * triangles.estimate(), wedges.estimate())
+}
+
 pub spec fn Count.is_exactly(self, number: Int) -> Bool { @found == number and @missed == 0.0 }
 
 // Since `before`, exactly `more` were found, and the estimate didn't fall. Each stands for itself

@@ -74,7 +74,7 @@ pub fn Sample.push(edit self, take edge: Edge<Node>) {
 
 // Puts an edge in a slot, and evicts the one that was there.
 pub fn Sample.replace(edit self, slot: Size, take edge: Edge<Node>) {
-  proved require slot < @edges.size
+  require slot < @edges.size
   proved require edge.a != edge.b and not links(@edges, edge.a, edge.b)
   claim @edges == (old @edges).with_item_at(slot, old edge)
 
@@ -139,8 +139,9 @@ fn unlist<Node: Key + Copy + Owned>(edit neighbors: Neighbors<Node>, node: Node,
   }
 
   claim if none_is_empty(old neighbors) { none_is_empty(neighbors) }
+  claim never panics
 
-  edit others = neighbors[node]
+  edit others = neighbors.get(node) else panic("a sampled edge's ends are in the index")
   others.swap_remove(other)
   if others.is_empty() { neighbors.swap_remove(node) }
 }

@@ -5,10 +5,11 @@
 
 pub module
 
-// A panic would lose a stream that can only be read once.
+// A panic would lose a stream that can only be read once. An importer's release checks this again
+// in generic code, without our claims, so a guard there has to follow from types and `require`s.
 must only panic explicitly
 
-import ./count { closed_share, increased, is_capped_ratio }
+import ./count { increased, is_capped_ratio, transitivity }
 import ./graph {
   closed_at, degree_of, is_part_of, links, triangles_at, triangles_in, two_step_paths, wedges_in,
 }
@@ -42,7 +43,7 @@ pub type Estimator<Node: Key + Copy + Owned> {
   pub readonly budget: Budget,
 
   // How many edges have been accepted, whether or not they were kept.
-  pub readonly edges_seen: Int = 0,
+  pub readonly edges_seen: Size = 0,
 
   pub readonly triangles: Count = Count.zero(),
 
@@ -206,8 +207,7 @@ pub fn Estimator.clustering(self) -> F64? {
     is_capped_ratio(ratio, 3.0 * @triangles.estimate(), @wedges.estimate())
   }
 
-  // A triangle closes a wedge at each of its corners.
-  closed_share(3.0 * @triangles.estimate(), @wedges.estimate())
+  transitivity(@triangles, @wedges)
 }
 
 // Whether every count is sure to be exact. That lasts for one edge more than the budget, since an
