@@ -12,6 +12,17 @@ test "it skips a self-loop, and reports on the watched nodes"
   ]
 }
 
+test "an indented comment isn't an edge" with Stdin = FakeStdin.new("ann bo\n  #cy ann\nbo cy\n") {
+  expect main() == 0
+  expect Console.out.utf8_lossy().lines()[0] == "edges 2, triangles 0, clustering 0.000 (exact)"
+}
+
+test "a comment needn't be UTF-8"
+    with Stdin = FakeStdin.new(concat(["# caf", [0xe9], "\nann bo"])) {
+  expect main() == 0
+  expect Console.out.starts_with("edges 1,")
+}
+
 test "a line that isn't an edge stops it" with Stdin = FakeStdin.new("ann bo\ncy\n") {
   expect main() == 1
   expect Console.out.is_empty()
