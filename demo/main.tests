@@ -23,6 +23,28 @@ test "a comment needn't be UTF-8"
   expect Console.out.starts_with("edges 1,")
 }
 
+type Space = space | tab
+
+// A line that begins with these spaces and a #, and then has these words, which may be any bytes.
+fn comment_line(indent: [Space], words: [List<u8>]) -> List<u8> {
+  spaces = indent.map(space => if space is :tab { "\t" } else { " " }).join("")
+  concat([spaces, "#", words.join(" ").filter(byte => byte != '\n'), "\n"])
+}
+
+test "no comment changes the answer" (indent: List<Space>, words: List<List<u8>>) {
+  comment = comment_line(indent, words)
+  with Stdin = FakeStdin.new(concat([comment, "ann bo\n", comment, "bo cy\ncy ann\n", comment])) {
+    expect main() == 0
+  }
+
+  expect Log.lines.is_empty()
+  expect Console.out.utf8_lossy().lines() == [
+    "edges 3, triangles 1, clustering 1.000 (exact)",
+    "cy: degree 2, triangles 1, clustering 1.000",
+    "di: degree 0, triangles 0, clustering undefined",
+  ]
+}
+
 test "a line that isn't an edge stops it" with Stdin = FakeStdin.new("ann bo\ncy\n") {
   expect main() == 1
   expect Console.out.is_empty()
