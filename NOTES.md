@@ -20,4 +20,4 @@
 - If an edge has several faults, the refusal names the first of: a self-loop, a bad random number, a repeat.
 - Once the sample is full, the nth accepted edge takes slot floor(random × n) if that's under the budget, and is dropped otherwise.
 - The watch list is fixed at the start and keeps its order. A node that's listed twice is watched once, and one that never appears has counts of 0.
-- The demo skips blank lines and those that start with #, logs and skips a refused edge, and exits with 1 at any other line that isn't two names.
+- The demo skips blank lines and those whose first word starts with #, whatever bytes follow. It logs and skips a refused edge, and exits with 1 at any other line that isn't two names in UTF-8.

@@ -14,8 +14,9 @@ fn main() -> u8 {
   var input = io.stdin(), line_number = 0
   while input.read_line() is some(line) {
     line_number += 1
+    if line.trim_start().starts_with("#") { continue }
     text = line.utf8() else return io.report(1, "line {line_number}: it isn't UTF-8")
-    if text.is_blank() or text.starts_with("#") { continue }
+    if text.is_blank() { continue }
     [a, b] = text.words().list() else return io.report(1, "line {line_number}: expected two names")
 
     // A refused edge changes nothing, so it's safe to carry on.
