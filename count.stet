@@ -17,6 +17,7 @@ pub fn Count.zero() -> Count { Count { found: 0, missed: 0.0 } }
 
 // An estimate of how many there are in the whole stream.
 pub fn Count.estimate(self) -> F64 {
+  claim identical(result, F64(@found) + @missed)
   claim result >= F64(@found)
   claim if @missed == 0.0 { result == F64(@found) }
 

@@ -220,7 +220,7 @@ pub fn Estimator.is_exact(self) -> Bool {
 
 // The edges that are in the sample now, in no particular order.
 pub fn Estimator.sampled_edges(self) -> [Edge<Node>] {
-  claim result.size == min(@edges_seen, @budget)
+  claim result == @sample.edges and result.size == min(@edges_seen, @budget)
 
   @sample.edges
 }
