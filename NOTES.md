@@ -1,9 +1,11 @@
 # Notes
 
 ## Open questions about the spec
-- **What if an edge arrives twice?** The spec says that none does, and a bounded sample can't always tell. A repeat of an edge that's in the sample is refused. Any other repeat counts as a new edge, and inflates the results.
+- **What if an edge arrives twice?** The spec says that none does, and a bounded sample can't always tell. A repeat of an edge that's in the sample is refused. Any other repeat counts as a new edge, and inflates the results. A list that gave each edge in both directions, at ten times the budget, came out 4.6 times too high. Noticing every repeat would need memory for every edge.
 - **What form has the random number?** We take a float with 0 <= r < 1, and refuse any other, even while the sample has room and doesn't need it.
 - **Which overall clustering ratio is meant?** We give transitivity: the share of all pairs of neighbors that are linked. The mean of every node's ratio would need memory for every node.
+- **Should an estimate say how far off it may be?** We give no margin of error, and `found` is a poor guide to one. Where 500,000 triangles shared one edge, and a tenth of the edges were kept, all 200 runs found over 50,000, yet they ranged from 90% too low to five times too high. A margin would need more counts to be kept.
+- **May a name in the demo start with #?** A line that starts with one is skipped as a comment, without a word, so `#tag ann` is lost though `ann #tag` is counted. The alternative is that only a # followed by a space starts a comment, and then `#ann bo` would be an edge.
 
 ## Rules that must always hold
 1. While every edge still fits in the sample, all my counts are exact.

@@ -32,12 +32,12 @@ A node can be an Int, a Text or another key of a Map.
 | `is_exact()` | Whether the counts are sure to be exact, as they are for the first `budget + 1` edges. |
 | `budget`, `edges_seen`, `sampled_edges()` | The limit, how many edges were accepted, and those that are kept. |
 
-A count's `estimate()` is the number that were `found` in the sample, plus an estimate of those that were `missed`. If few were found, the estimate is rough, and you need a larger budget. Counts are right on average. Ratios can be biased when little was found, since they're capped at 1, and the overall one divides by an estimate.
+A count's `estimate()` is the number that were `found` in the sample, plus an estimate of those that were `missed`. Counts are right on average, but one run can be far off. If few were found, you need a larger budget. Finding many isn't enough if most of the triangles share a few edges, since the estimate then turns on whether those were kept. Ratios can be biased when little was found, since they're capped at 1, and the overall one divides by an estimate.
 
 **Send each edge once.** A repeat, in either direction, is only noticed while its first copy is in the sample. Otherwise it inflates the counts. If your data lists both directions, send just those with `a < b`.
 
 ## The demo
-demo/main.stet reads an edge list, and watches the nodes that you name.
+demo/main.stet reads an edge list, and watches the nodes that you name. A line whose first word starts with # is a comment, so take the # off names such as hashtags.
 
     $ stet build demo/main.stet -o tmp/demo
     $ printf 'ann bo\nbo cy\ncy ann\ncy di\n' | tmp/demo cy
@@ -45,12 +45,12 @@ demo/main.stet reads an edge list, and watches the nodes that you name.
     cy: degree 3, triangles 1, clustering 0.333
 
 ## Cost
-Memory depends on the budget and the watch list, and not on the stream's length. An edge takes time in proportion to the smaller of its ends' degrees in the sample. These are from bench/main.stet, on a ring of 100 million edges and 950 million triangles.
+Memory depends on the budget and the watch list, and not on the stream's length. On average, an edge takes time in proportion to the smaller of its ends' degrees in the sample. These are for bench/main.stet's ring of 100 million edges and 950 million triangles. The error depends on the random numbers, so it's given as the root mean square and the worst of several runs. Other networks can have much larger errors.
 
-| Budget | Time | Memory | Error |
-|-:|-:|-:|-:|
-| 100,000 | 8 s | 31 MB | 0.4% |
-| 1,000,000 | 22 s | 275 MB | 0.3% |
+| Budget | Time | Memory | Typical error | Worst error |
+|-:|-:|-:|-:|-:|
+| 100,000 | 8 s | 31 MB | 2.6% | 6.2% in 40 runs |
+| 1,000,000 | 22 s | 275 MB | 0.3% | 0.4% in 20 runs |
 
 ## What's proved
 These are proved for Int, Text and `(Int, Text)` nodes, with any edges and any random numbers, however long the stream.
@@ -60,7 +60,7 @@ These are proved for Int, Text and `(Int, Text)` nodes, with any edges and any r
 - The sample holds every edge until it reaches its budget, and exactly that many afterward. The nth edge then takes slot floor(random × n), or is dropped if there's no such slot. No other slot changes.
 - Each edge adds to `found` just the triangles and wedges that it makes with the sample as it was on arrival, whatever is then dropped or evicted. The same goes for a watched node's triangles.
 - Each of those adds its scale, less 1, to `missed`. The scale is 1 while all the earlier edges are in the sample. After that, with n earlier edges and a budget of m, it's n / m for a wedge and n(n − 1) / (m(m − 1)) for a triangle, to one part in 10^14.
-- No estimate of triangles or wedges ever goes down, even by rounding.
+- A count's estimate is `found` plus `missed`, and never goes down, even by rounding.
 - The overall clustering ratio is three times the estimate of triangles over that of wedges, and a node's is its estimate of triangles over its pairs of neighbors. Each is capped at 1, is never negative, and is none exactly when it would divide by 0.
 
 The proofs stop at other types of node, which run the same code but aren't covered here, and they set no bound on the rounding that builds up as floats are added to `missed`.
@@ -70,5 +70,5 @@ The proofs stop at other types of node, which run the same code but aren't cover
 - That memory doesn't grow with the stream. Tests run hubs that fade, and long streams of new nodes, under a limit on the heap. How often spare room is trimmed is proved, but that this frees it is only tested.
 - That a program which imports the package passes `stet release`. A script tries the example above, and every method with four types of node.
 - The watch list's order, and the demo.
-- The times and sizes under Cost were measured by hand.
+- The times, sizes and errors under Cost were measured by hand.
 - It would panic after 2^56 edges, or if a count reached 2^63. Both are checked at run time, and no count can get there while the number of edges times the budget is less than 2^63.

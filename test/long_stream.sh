@@ -1,6 +1,9 @@
 #!/bin/sh
 # Runs the README's largest stream through the built benchmark. Only one edge in a thousand is kept,
 # so nearly all of the estimate comes from scaling.
+#
+# The benchmark's seed is fixed, and is 0.4% off. About half of all seeds are over 2% off, so a change
+# in how the random numbers are used could fail this without being wrong.
 set -eu
 
 folder=$(mktemp -d)
