@@ -1,25 +1,32 @@
 # Notes
 
 ## Open questions about the spec
-- **What if an edge arrives twice?** The spec says that none does, and a bounded sample can't always tell. A repeat of an edge that's in the sample is refused. Any other repeat counts as a new edge, and inflates the results. A list that gave each edge in both directions, at ten times the budget, came out 4.6 times too high. Noticing every repeat would need memory for every edge.
-- **What form has the random number?** We take a float with 0 <= r < 1, and refuse any other, even while the sample has room and doesn't need it.
-- **Which overall clustering ratio is meant?** We give transitivity: the share of all pairs of neighbors that are linked. The mean of every node's ratio would need memory for every node.
-- **Should an estimate say how far off it may be?** We give no margin of error, and `found` is a poor guide to one. Where 500,000 triangles shared one edge, and a tenth of the edges were kept, all 200 runs found over 50,000, yet they ranged from 90% too low to five times too high. A margin would need more counts to be kept.
-- **May a name in the demo start with #?** A line that starts with one is skipped as a comment, without a word, so `#tag ann` is lost though `ann #tag` is counted. The alternative is that only a # followed by a space starts a comment, and then `#ann bo` would be an edge.
+None.
 
 ## Rules that must always hold
-1. While every edge still fits in the sample, all my counts are exact.
-2. A self-loop is refused, and a refused edge changes nothing.
-3. The sample never holds more edges than my budget.
+1. With any allowance, all my counts are exact for the first budget + 1 edges.
+2. A self-loop is refused, and a refused edge changes nothing, so it uses up no allowance.
+3. With any allowance, the sample never holds more edges than my budget.
 4. An edge's triangles are counted before it's considered for the sample, so it can't lose one by being dropped, or by evicting one of its sides.
-5. A triangle estimate never goes down, overall or for a node that I watch.
-6. Estimated counts are neither high nor low on average, if my random numbers are fair.
+5. With any allowance, an estimated count never goes down, overall or for a node that I watch.
+6. With any allowance, estimated counts are neither high nor low on average, if my random numbers are fair.
 7. A clustering ratio is between 0 and 1.
 8. If I send each edge once, no more triangles or wedges are `found` than there really are.
 9. Memory depends on my budget and my watch list, and not on how long the stream is.
+10. A watched node's first edges, up to my allowance, are always in the sample, however long the stream is.
 
 ## Other rules
+- A repeat is noticed, and refused, only while its first copy is in the sample. Any other counts as a new edge.
+- The random number is at least 0 and under 1. Any other is refused, even when the edge doesn't need it.
 - If an edge has several faults, the refusal names the first of: a self-loop, a bad random number, a repeat.
-- Once the sample is full, the nth accepted edge takes slot floor(random × n) if that's under the budget, and is dropped otherwise.
+- Overall clustering is transitivity: the share of all pairs of neighbors that are linked.
+- No margin of error is given.
 - The watch list is fixed at the start and keeps its order. A node that's listed twice is watched once, and one that never appears has counts of 0.
-- The demo skips blank lines and those whose first word starts with #, whatever bytes follow. It logs and skips a refused edge, and exits with 1 at any other line that isn't two names in UTF-8.
+- An allowance is refused if it's negative, or if it times the number of distinct watched nodes is more than the budget less 2.
+- An accepted edge is held if, on arrival, either end is a watched node whose degree is under the allowance. Any other is ordinary. A held edge enters the sample, takes one place and never leaves.
+- A held edge counts as held at both of its ends, so a node can have more held edges than the allowance.
+- Allowance that isn't used yet takes no room. Nothing is dropped until the sample is full, and it then stays full.
+- Once the sample is full, with s ordinary edges in it, a held edge evicts the one at place floor(random × s). The nth ordinary edge evicts the one at place floor(random × n) if that's under s, and is dropped otherwise.
+- With n earlier ordinary edges, of which s are in the sample, a triangle or wedge that's found is scaled by 1 if no earlier side is ordinary, by n / s if one is, and by n(n − 1) / (s(s − 1)) if two are.
+- The demo's allowance is a quarter of its budget, divided among its distinct watched nodes and rounded down.
+- The demo skips blank lines, and a line whose first word starts with # is a comment, whatever bytes follow. It logs and skips a refused edge, and exits with 1 at any other line that isn't two names in UTF-8.
