@@ -1,4 +1,5 @@
 // The edges that have been kept, in numbered slots, with an index from each node to its neighbors.
+// The first slots have the held edges, which never leave, and the rest have the ordinary ones.
 
 import ./graph { Edge, degree_of, is_simple, links, two_step_paths }
 
@@ -6,21 +7,27 @@ type Neighbors<Node: Key + Copy + Owned> = Map<Node, Set<Node>>
 
 pub type Sample<Node: Key + Copy + Owned> {
   pub readonly edges: List<Edge<Node>>,
+  pub readonly held_count: Size = 0,
   neighbors: Neighbors<Node>,
+  held_neighbors: Neighbors<Node>,
   evictions_since_trim: Size = 0,
 }
   claim is_simple(@edges)
-  claim every a: Node {
-    every b: Node { is_listed(@neighbors, a, b) == links(@edges, a, b) }
-  }
+  claim @held_count <= @edges.size
+  claim is_index_of(@neighbors, @edges)
+  claim is_index_of(@held_neighbors, @edges[..@held_count])
 
   // A node is forgotten with its last edge, or memory would grow with the stream.
   claim none_is_empty(@neighbors)
 
+pub spec fn Sample.held(self) -> [Edge<Node>] { @edges[..@held_count] }
+
+pub spec fn Sample.ordinary(self) -> [Edge<Node>] { @edges[@held_count..] }
+
 pub fn Sample.new() -> Sample<Node> {
   claim result.edges.size == 0
 
-  Sample { edges: [], neighbors: Map() }
+  Sample { edges: [], neighbors: Map(), held_neighbors: Map() }
 }
 
 pub fn Sample.has(self, a: Node, b: Node) -> Bool {
@@ -29,18 +36,24 @@ pub fn Sample.has(self, a: Node, b: Node) -> Bool {
   @neighbors.get(a) is some(others) and others.has(b)
 }
 
+pub fn Sample.holds(self, a: Node, b: Node) -> Bool {
+  claim result == links(@held(), a, b)
+
+  @held_neighbors.get(a) is some(others) and others.has(b)
+}
+
 // How many of the sampled edges touch a node.
 pub fn Sample.degree(self, node: Node) -> Size {
   claim result == degree_of(@edges, node)
 
-  prove every edge in @edges {
-    if edge.touches(node) { is_listed(@neighbors, node, edge.other_end(node)) }
-  }
+  count_neighbors(@neighbors, node, proof_only(@edges))
+}
 
-  others = @neighbors.get(node) else return 0
-  prove every other in others.keys() { is_listed(@neighbors, node, other) }
-  proof graph.one_edge_per_neighbor(@edges, node, others.keys())
-  others.size
+// How many of the held edges touch a node.
+pub fn Sample.held_degree(self, node: Node) -> Size {
+  claim result == degree_of(@held(), node)
+
+  count_neighbors(@held_neighbors, node, proof_only(@held()))
 }
 
 // The nodes that are linked to both a and b. Each is the third corner of a triangle that an edge
@@ -65,18 +78,19 @@ pub fn Sample.common_neighbors(self, a: Node, b: Node) -> List<Node> {
 // Puts an edge in a new slot.
 pub fn Sample.push(edit self, take edge: Edge<Node>) {
   proved require edge.a != edge.b and not links(@edges, edge.a, edge.b)
-  claim @edges == old @edges + [old edge]
+  claim @edges == old @edges + [old edge] and @held_count == old @held_count
 
   list(edit @neighbors, edge.a, edge.b)
   list(edit @neighbors, edge.b, edge.a)
   @edges.push(edge)
 }
 
-// Puts an edge in a slot, and evicts the one that was there.
+// Puts an edge in a slot, and evicts the ordinary one that was there.
 pub fn Sample.replace(edit self, slot: Size, take edge: Edge<Node>) {
   require slot < @edges.size
+  proved require slot >= @held_count
   proved require edge.a != edge.b and not links(@edges, edge.a, edge.b)
-  claim @edges == (old @edges).with_item_at(slot, old edge)
+  claim @edges == (old @edges).with_item_at(slot, old edge) and @held_count == old @held_count
 
   // Trims are a sample's worth of evictions apart. Fewer would hold on to memory, and more would
   // slow every eviction down.
@@ -102,6 +116,37 @@ pub fn Sample.replace(edit self, slot: Size, take edge: Edge<Node>) {
     trim(edit @neighbors)
     @evictions_since_trim = 0
   }
+}
+
+// Holds the ordinary edge that's in a slot, by swapping it with the first ordinary one.
+pub fn Sample.hold(edit self, slot: Size) {
+  require @held_count <= slot < @edges.size
+  claim @edges == (old @edges).swapped(old @held_count, slot)
+  claim @held() == (old self).held() + [(old @edges)[slot]]
+
+  edge = @edges[slot]
+  list(edit @held_neighbors, edge.a, edge.b)
+  list(edit @held_neighbors, edge.b, edge.a)
+  @edges.swap(@held_count, slot)
+  @held_count += 1
+}
+
+fn count_neighbors<Node: Key + Copy + Owned>(
+  neighbors: Neighbors<Node>,
+  node: Node,
+  edges: ProofOnly<List<Edge<Node>>>,
+) -> Size {
+  proved require is_simple(edges) and is_index_of(neighbors, edges)
+  claim result == degree_of(edges, node)
+
+  prove every edge in edges {
+    if edge.touches(node) { is_listed(neighbors, node, edge.other_end(node)) }
+  }
+
+  others = neighbors.get(node) else return 0
+  prove every other in others.keys() { is_listed(neighbors, node, other) }
+  proof graph.one_edge_per_neighbor(edges, node, others.keys())
+  others.size
 }
 
 fn in_both<Node: Key + Copy + Owned>(few: Set<Node>, many: Set<Node>) -> List<Node> {
@@ -165,6 +210,15 @@ spec fn is_listed<Node: Key + Copy + Owned>(
   other: Node,
 ) -> Bool {
   neighbors.get(node) is some(others) and others.has(other)
+}
+
+spec fn is_index_of<Node: Key + Copy + Owned>(
+  neighbors: Neighbors<Node>,
+  edges: [Edge<Node>],
+) -> Bool {
+  every a: Node {
+    every b: Node { is_listed(neighbors, a, b) == links(edges, a, b) }
+  }
 }
 
 spec fn none_is_empty<Node: Key + Copy + Owned>(neighbors: Neighbors<Node>) -> Bool {

@@ -27,3 +27,14 @@ test "common neighbors are the same from either end" {
   expect sample.common_neighbors(2, 1).sorted() == [3, 4]
   expect sample.common_neighbors(1, 9).is_empty()
 }
+
+test "a held edge moves ahead of the ordinary ones, and is still in the sample" {
+  var sample = sample_of([(1, 2), (2, 3), (3, 4), (4, 5)])
+  sample.hold(2)
+  sample.hold(3)
+  expect sample.edges.map(edge => edge.a) == [3, 4, 1, 2] and sample.held_count == 2
+  expect sample.holds(3, 4) and sample.holds(4, 3) and sample.has(3, 4)
+  expect not sample.holds(2, 3) and not sample.holds(7, 3)
+  expect [2, 3, 4].map(node => sample.held_degree(node)) == [0, 1, 2]
+  expect sample.degree(3) == 2
+}
