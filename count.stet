@@ -1,6 +1,6 @@
 // A running count of things that only show up when the sample happens to have their edges.
 
-import ./reservoir { Scale }
+import ./reservoir { Scale, Scales }
 
 // The part that's certain is kept as an integer, so that an exact count is never rounded.
 pub type Count {
@@ -13,6 +13,9 @@ pub type Count {
   claim @found >= 0 and @missed >= 0.0
   claim if @found == 0 { @missed == 0.0 }
 
+// Some triangles or wedges that were found, by how many of their earlier sides are ordinary edges.
+pub data Finds { certain: Int = 0, one_ordinary: Int = 0, two_ordinary: Int = 0 }
+
 pub fn Count.zero() -> Count { Count { found: 0, missed: 0.0 } }
 
 // An estimate of how many there are in the whole stream.
@@ -24,8 +27,18 @@ pub fn Count.estimate(self) -> F64 {
   F64(@found) + @missed
 }
 
+// Returns the count after some more are found, each scaled for the chance that its sides were kept.
+pub fn with_finds(count: Count, more: Finds, scales: Scales) -> Count {
+  proved require more.none_is_negative()
+  claim has_gained(result, count, more, scales)
+
+  with_certain = increased(count, more.certain, 1.0)
+  with_one_ordinary = increased(with_certain, more.one_ordinary, scales.one_edge)
+  increased(with_one_ordinary, more.two_ordinary, scales.two_edges)
+}
+
 // Returns the count after `more` are found, each of which stands for `scale` in the whole stream.
-pub fn increased(count: Count, more: Int, scale: Scale) -> Count {
+fn increased(count: Count, more: Int, scale: Scale) -> Count {
   require more >= 0
 
   claim result.grew_from(count, more, scale)
@@ -67,6 +80,20 @@ pub spec fn Count.grew_from(self, before: Count, more: Int, scale: F64) -> Bool 
     and @missed == before.missed + F64(more) * (scale - 1.0)
     and @estimate() >= before.estimate()
     and (scale != 1.0 or @missed == before.missed)
+}
+
+// The same for finds of each kind. One that's certain stands only for itself.
+pub spec fn has_gained(after: Count, before: Count, more: Finds, scales: Scales) -> Bool {
+  missed_by_one = F64(more.one_ordinary) * (scales.one_edge - 1.0)
+  missed_by_two = F64(more.two_ordinary) * (scales.two_edges - 1.0)
+  after.found == before.found + more.certain + more.one_ordinary + more.two_ordinary
+    and after.missed == before.missed + missed_by_one + missed_by_two
+    and after.estimate() >= before.estimate()
+    and (scales.one_edge != 1.0 or scales.two_edges != 1.0 or after.missed == before.missed)
+}
+
+pub spec fn Finds.none_is_negative(self) -> Bool {
+  @certain >= 0 and @one_ordinary >= 0 and @two_ordinary >= 0
 }
 
 // The ratio is part / whole, or 1 if that's less.

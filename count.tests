@@ -7,3 +7,9 @@ test "what's found stays exact where a float would round it" {
   count = increased(increased(Count.zero(), 1 << 53, 1.0), 1, 1.0)
   expect count.found == (1 << 53) + 1 and count.missed == 0.0
 }
+
+test "a find is scaled by how many of its sides are ordinary" {
+  finds = Finds { certain: 100, one_ordinary: 10, two_ordinary: 1 }
+  count = with_finds(Count.zero(), finds, Scales { one_edge: 2.0, two_edges: 6.0 })
+  expect count.found == 111 and count.estimate() == 126.0
+}

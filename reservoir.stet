@@ -15,6 +15,9 @@ pub type Draw = F64 where 0.0 <= it < 1.0
 // How many things in the whole stream are stood for by one that's found in the sample.
 pub type Scale = F64 where it >= 1.0 and it.is_finite()
 
+// The scales for something that's found by one ordinary edge, and by two.
+pub data Scales { one_edge: Scale, two_edges: Scale }
+
 // Returns the slot for the arriving edge, or none if it's to be dropped. While there's room, that's
 // the first free slot.
 pub fn choose_slot(seen: Int, budget: Budget, draw: Draw) -> Int? {
@@ -33,6 +36,13 @@ pub fn choose_slot(seen: Int, budget: Budget, draw: Draw) -> Int? {
 
   // The edge takes one of seen + 1 equally likely places, and the first few are the sample.
   (draw * (F64(seen) + 1.0)).to_int(low: 0, high: budget - 1)
+}
+
+pub fn scales_after(seen: Int, budget: Budget) -> Scales {
+  Scales {
+    one_edge: scale_for_one_edge(seen, budget),
+    two_edges: scale_for_two_edges(seen, budget),
+  }
 }
 
 // One over the chance that a given earlier edge is in the sample.

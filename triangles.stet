@@ -9,11 +9,12 @@ pub module
 // in generic code, without our claims, so a guard there has to follow from types and `require`s.
 must only panic explicitly
 
-import ./count { increased, is_capped_ratio, transitivity }
+import ./count { Finds, has_gained, is_capped_ratio, transitivity, with_finds }
+import ./finds { closed_in, triangles_closed, wedges_made }
 import ./graph {
   closed_at, degree_of, is_part_of, links, triangles_at, triangles_in, two_step_paths, wedges_in,
 }
-import ./reservoir { Draw, choose_slot, scale_for_one_edge, scale_for_two_edges }
+import ./reservoir { Draw, choose_slot, scales_after }
 import ./sample { Sample }
 import ./watch { record_corners, record_end }
 
@@ -130,24 +131,28 @@ pub fn Estimator.add(edit self, a: Node, b: Node, random: F64) fails Refusal {
     }
   }
 
-  // Each of those stands for as many as it takes to make up for the chance that both of its other
-  // sides were kept.
-  spec triangle_scale = scale_for_two_edges(old @edges_seen, old @budget)
+  // Each of those stands for as many as it takes to make up for the chance that its ordinary sides
+  // were kept.
+  spec fair_scales = scales_after(old @edges_seen, old @budget)
   claim if succeeds {
-    @triangles.grew_from(old @triangles, two_step_paths(old @sample.edges, a, b), triangle_scale)
+    has_gained(@triangles, old @triangles, closed_in(old @sample, a, b, a), fair_scales)
   }
 
   claim every node: Node {
     if succeeds and (old @watched).get(node) is some(before) {
-      closed = closed_at(old @sample.edges, a, b, node)
-      @watched[node].triangles.grew_from(before.triangles, closed, triangle_scale)
+      at_node = closed_in(old @sample, a, b, node)
+      has_gained(@watched[node].triangles, before.triangles, at_node, fair_scales)
     }
   }
 
   // The edge makes a wedge with each sampled edge at either end, and only that one had to be kept.
   claim if succeeds {
-    made = degree_of(old @sample.edges, a) + degree_of(old @sample.edges, b)
-    @wedges.grew_from(old @wedges, made, scale_for_one_edge(old @edges_seen, @budget))
+    made = Finds {
+      certain: degree_of((old @sample).held(), a) + degree_of((old @sample).held(), b),
+      one_ordinary: degree_of((old @sample).ordinary(), a) + degree_of((old @sample).ordinary(), b),
+    }
+
+    has_gained(@wedges, old @wedges, made, fair_scales)
   }
 
   // The edge takes the slot that its random number chooses, if any, and no other slot changes.
@@ -175,18 +180,18 @@ pub fn Estimator.add(edit self, a: Node, b: Node, random: F64) fails Refusal {
 
   proof graph.part_has_no_more(@sample.edges, @stream, a, b)
   corners = @sample.common_neighbors(a, b)
-  scale = scale_for_two_edges(@edges_seen, @budget)
-  @triangles = increased(@triangles, corners.size, scale)
-  record_end(edit @watched, a, corners.size, scale)
-  record_end(edit @watched, b, corners.size, scale)
-  record_corners(edit @watched, corners, scale)
+  closed = triangles_closed(@sample, a, b, corners)
+  scales = scales_after(@edges_seen, @budget)
+  @triangles = with_finds(@triangles, closed, scales)
+  record_end(edit @watched, a, closed, scales)
+  record_end(edit @watched, b, closed, scales)
+  record_corners(edit @watched, @sample, a, b, corners, scales)
 
   // Leaving the other nodes alone is the same as adding no triangles to them.
-  prove every same: Count { same.grew_from(same, 0, scale) }
+  prove every same: Count { has_gained(same, same, Finds {}, scales) }
 
   // Wedges come from the sample too, since an exact count would need every node's degree.
-  adjacent = @sample.degree(a) + @sample.degree(b)
-  @wedges = increased(@wedges, adjacent, scale_for_one_edge(@edges_seen, @budget))
+  @wedges = with_finds(@wedges, wedges_made(@sample, a, b), scales)
 
   // This comes after the counting, since it may evict a side of one of those triangles.
   if choose_slot(@edges_seen, @budget, draw) is some(slot) {

@@ -1,7 +1,10 @@
 // The counts that are kept for each node on the watch list.
 
-import ./count { Count, closed_share, increased, is_capped_ratio }
-import ./reservoir { Scale, pairs }
+import ./count { Count, Finds, closed_share, has_gained, is_capped_ratio, with_finds }
+import ./finds { closed_in, triangle_through }
+import ./graph { links }
+import ./reservoir { Scales, pairs }
+import ./sample { Sample }
 
 pub data NodeStats {
   // How many edges touch the node. This is always exact, since it doesn't depend on the sample.
@@ -27,9 +30,10 @@ pub fn NodeStats.clustering(self) -> F64? {
 pub fn record_end<Node: Key + Copy + Owned>(
   edit watched: Map<Node, NodeStats>,
   end: Node,
-  closed: Size,
-  scale: Scale,
+  closed: Finds,
+  scales: Scales,
 ) {
+  proved require closed.none_is_negative()
   claim every node: Node { watched.has(node) == (old watched).has(node) }
   claim every node: Node {
     node == end or identical(watched.get(node), (old watched).get(node))
@@ -37,44 +41,54 @@ pub fn record_end<Node: Key + Copy + Owned>(
 
   claim if (old watched).get(end) is some(before) {
     watched[end].degree == before.degree + 1
-      and watched[end].triangles.grew_from(before.triangles, closed, scale)
+      and has_gained(watched[end].triangles, before.triangles, closed, scales)
   }
 
   edit stats = watched.get(end) else return
   stats.degree += 1
-  stats.triangles = increased(stats.triangles, closed, scale)
+  stats.triangles = with_finds(stats.triangles, closed, scales)
 }
 
-// Records each of the triangles that an edge closed at its third corner.
+// Records each of the triangles that an edge between a and b closed at its third corner.
 pub fn record_corners<Node: Key + Copy + Owned>(
   edit watched: Map<Node, NodeStats>,
+  sample: Sample<Node>,
+  a: Node,
+  b: Node,
   corners: [Node],
-  scale: Scale,
+  scales: Scales,
 ) {
   proved require corners.all_distinct(corner => corner)
-  claim has_recorded(watched, old watched, corners, scale)
+  proved require every corner in corners {
+    links(sample.edges, a, corner) and links(sample.edges, b, corner)
+  }
+
+  claim has_recorded(watched, old watched, sample, a, b, corners, scales)
 
   for at, corner in corners {
-    invariant has_recorded(watched, old watched, corners[..at], scale)
+    invariant has_recorded(watched, old watched, sample, a, b, corners[..at], scales)
 
     if edit watched.get(corner) is some(stats) {
-      stats.triangles = increased(stats.triangles, 1, scale)
+      stats.triangles = with_finds(stats.triangles, triangle_through(sample, a, b, corner), scales)
     }
   }
 }
 
-// Each watched corner has gained one triangle, and nothing else has changed.
+// Each watched corner has gained its triangle, and nothing else has changed.
 pub spec fn has_recorded<Node: Key + Copy + Owned>(
   watched: Map<Node, NodeStats>,
   earlier: Map<Node, NodeStats>,
+  sample: Sample<Node>,
+  a: Node,
+  b: Node,
   corners: [Node],
-  scale: F64,
+  scales: Scales,
 ) -> Bool {
   every node: Node {
     if earlier.get(node) is some(before) and corners.has(node) {
       watched.get(node) is some(after)
         and after.degree == before.degree
-        and after.triangles.grew_from(before.triangles, 1, scale)
+        and has_gained(after.triangles, before.triangles, closed_in(sample, a, b, node), scales)
     } else {
       identical(watched.get(node), earlier.get(node))
     }
