@@ -33,6 +33,27 @@ pub spec fn degree_of<Node: Key + Copy + Owned>(edges: [Edge<Node>], node: Node)
   edges.count(edge => edge.touches(node))
 }
 
+// Each of a node's first `number` edges is among those that are kept.
+pub spec fn has_first_edges<Node: Key + Copy + Owned>(
+  kept: [Edge<Node>],
+  all: [Edge<Node>],
+  node: Node,
+  number: Int,
+) -> Bool {
+  every at, edge in all {
+    if edge.touches(node) and degree_of(all[..at], node) < number { kept.has(edge) }
+  }
+}
+
+// A node uses one of its allowance for each of its edges, until there's none left.
+pub spec fn allowance_used<Node: Key + Copy + Owned>(
+  edges: [Edge<Node>],
+  nodes: [Node],
+  allowance: Int,
+) -> Int {
+  nodes.sum(node => min(degree_of(edges, node), allowance))
+}
+
 // How many of a's edges lead to a neighbor of b.
 pub spec fn two_step_paths<Node: Key + Copy + Owned>(edges: [Edge<Node>], a: Node, b: Node) -> Int {
   edges.count(edge => edge.touches(a) and links(edges, b, edge.other_end(a)))

@@ -3,25 +3,40 @@
 
 import ./triangles { Budget, Estimator }
 
-pub fn with_int_nodes(budget: Budget, a: Int, b: Int, random: F64) {
-  use_every_method<Int>(budget, a, b, random)
+pub fn with_int_nodes(budget: Budget, allowance: Int, a: Int, b: Int, random: F64) {
+  use_every_method<Int>(budget, allowance, a, b, random)
 }
 
-pub fn with_text_nodes(budget: Budget, a: Text, b: Text, random: F64) {
-  use_every_method<Text>(budget, a, b, random)
+pub fn with_text_nodes(budget: Budget, allowance: Int, a: Text, b: Text, random: F64) {
+  use_every_method<Text>(budget, allowance, a, b, random)
 }
 
 // An importer repeats some of these proofs for its own type of node. They take longer for a key
 // that has several parts, so this shows if one has come too near the prover's limit.
-pub fn with_tuple_nodes(budget: Budget, a: (Int, Text), b: (Int, Text), random: F64) {
-  use_every_method<(Int, Text)>(budget, a, b, random)
+pub fn with_tuple_nodes(
+  budget: Budget,
+  allowance: Int,
+  a: (Int, Text),
+  b: (Int, Text),
+  random: F64,
+) {
+  use_every_method<(Int, Text)>(budget, allowance, a, b, random)
 }
 
 // test/importer.sh also calls this from another project, so add each new method here.
-fn use_every_method<Node: Key + Copy + Owned>(budget: Budget, a: Node, b: Node, random: F64) {
-  var estimator = Estimator<Node>.new(budget)
+fn use_every_method<Node: Key + Copy + Owned>(
+  budget: Budget,
+  allowance: Int,
+  a: Node,
+  b: Node,
+  random: F64,
+) {
+  _ = Estimator<Node>.new(budget)
+  var estimator = Estimator<Node>.with_allowance(budget, [a], allowance)
   estimator.add(a, b, random)
   _ = estimator.clustering()
   _ = estimator.is_exact()
+  _ = estimator.edges_held()
+  _ = estimator.held_degree(a)
   _ = estimator.sampled_edges()
 }

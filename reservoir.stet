@@ -2,6 +2,9 @@
 //
 // Once `seen` edges have arrived, every choice of `budget` of them is equally likely to be the
 // sample. In each function here, `seen` leaves out the edge that's arriving.
+//
+// Held edges take no part in this, so `seen`, `budget` and the slots are those of the ordinary
+// edges. A held edge takes one slot away for good, and what's left is still a fair choice of them.
 
 must not panic
 
@@ -36,6 +39,20 @@ pub fn choose_slot(seen: Int, budget: Budget, draw: Draw) -> Int? {
 
   // The edge takes one of seen + 1 equally likely places, and the first few are the sample.
   (draw * (F64(seen) + 1.0)).to_int(low: 0, high: budget - 1)
+}
+
+// Returns the slot that an arriving held edge takes away: the first free one, or else any of them.
+pub fn choose_held_slot(seen: Size, budget: Budget, draw: Draw) -> Size {
+  // That many are in the sample, and no list is longer.
+  proved require min(seen, budget) <= 1 << 48
+  claim if seen < budget { result == seen } else { result == (draw * F64(budget)).to_int() }
+  claim result < budget
+
+  if seen < budget { return seen }
+
+  // Even the largest draw can't round up to the end of the slots.
+  prove draw * F64(budget) < F64(budget)
+  (draw * F64(budget)).to_int(low: 0, high: budget - 1) else panic("a draw is less than 1")
 }
 
 pub fn scales_after(seen: Int, budget: Budget) -> Scales {

@@ -18,6 +18,21 @@ test "the largest draw drops an edge, however long the stream" {
   expect choose_slot(each(2, 3, 1 << 53, Int.max_value()), 2, 1.0 - F64.epsilon() / 2.0) is none
 }
 
+test "a held edge takes the next free slot while there's room" (draw: Draw) {
+  expect choose_held_slot(2, 3, draw) == 2
+}
+
+test "after that, it has an equal chance of each slot, however long the stream" {
+  seen = each(4, 5, 1 << 56)
+  slots = List.filled_by(8, eighth => choose_held_slot(seen, 4, F64(eighth) / 8.0))
+  expect slots == [0, 0, 1, 1, 2, 2, 3, 3]
+}
+
+test "the largest draw gives a held edge the last slot" {
+  budget = each(2, 3, 5, 100_000, (1 << 48) - 1)
+  expect choose_held_slot(budget, budget, 1.0 - F64.epsilon() / 2.0) == budget - 1
+}
+
 test "nothing is scaled while every earlier edge is in the sample" {
   seen = each(0..=4)
   expect scale_for_one_edge(seen, 4) == 1.0 and scale_for_two_edges(seen, 4) == 1.0

@@ -75,6 +75,24 @@ pub fn Sample.common_neighbors(self, a: Node, b: Node) -> List<Node> {
   if of_a.size <= of_b.size { in_both(of_a, of_b) } else { in_both(of_b, of_a) }
 }
 
+// Puts an edge at a place among the ordinary ones, which is either after them or evicts one.
+pub fn Sample.put_ordinary(edit self, place: Size, take edge: Edge<Node>) {
+  proved require place <= @ordinary().size
+  proved require edge.a != edge.b and not links(@edges, edge.a, edge.b)
+
+  slot = @held_count + place
+  if slot < @edges.size { @replace(slot, edge) } else { @push(edge) }
+}
+
+// The same, and then holds it.
+pub fn Sample.put_held(edit self, place: Size, take edge: Edge<Node>) {
+  proved require place <= @ordinary().size
+  proved require edge.a != edge.b and not links(@edges, edge.a, edge.b)
+
+  @put_ordinary(place, edge)
+  @hold(@held_count + place)
+}
+
 // Puts an edge in a new slot.
 pub fn Sample.push(edit self, take edge: Edge<Node>) {
   proved require edge.a != edge.b and not links(@edges, edge.a, edge.b)

@@ -12,11 +12,12 @@ must only panic explicitly
 import ./count { Finds, has_gained, is_capped_ratio, transitivity, with_finds }
 import ./finds { closed_in, triangles_closed, wedges_made }
 import ./graph {
-  closed_at, degree_of, is_part_of, links, triangles_at, triangles_in, two_step_paths, wedges_in,
+  allowance_used, closed_at, degree_of, has_first_edges, is_part_of, links, triangles_at,
+  triangles_in, two_step_paths, wedges_in,
 }
-import ./reservoir { Draw, choose_slot, scales_after }
+import ./reservoir { Draw, choose_held_slot, choose_slot, scales_after }
 import ./sample { Sample }
-import ./watch { record_corners, record_end }
+import ./watch { is_under_allowance, record_corners, record_end }
 
 // The most edges that the sample may hold. It's at least 2, since it takes two to find a triangle.
 // To check a number from outside, call `Budget.of(number)`.
@@ -39,9 +40,26 @@ pub Refusal is Shown {
   }
 }
 
+// Why an estimator wasn't made. It's too large if the watched nodes could use more than the budget
+// less 2, since it takes two ordinary edges to find a triangle that has no held side.
+pub type BadAllowance = negative | too_large
+
+pub BadAllowance is Shown {
+  fn text(self) -> LogLine {
+    match self {
+      :negative => "the allowance can't be negative"
+      :too_large =>
+        "the allowances of all the watched nodes can't add up to more than the budget less 2"
+    }
+  }
+}
+
 // The estimates for one stream. A Node is whatever identifies a node, such as an Int or a Text.
 pub type Estimator<Node: Key + Copy + Owned> {
   pub readonly budget: Budget,
+
+  // How many of each watched node's first edges are held, so that they never leave the sample.
+  pub readonly allowance: Int = 0,
 
   // How many edges have been accepted, whether or not they were kept.
   pub readonly edges_seen: Size = 0,
@@ -62,8 +80,17 @@ pub type Estimator<Node: Key + Copy + Owned> {
   // The sample fills its budget, and never exceeds it.
   claim @sample.edges.size == min(@edges_seen, @budget)
 
+  // A watched node's first edges, up to the allowance, are held however long the stream is.
+  claim every node: Node {
+    if @watched.has(node) { has_first_edges(@sample.held(), @stream, node, @allowance) }
+  }
+
+  // No more are held than the allowances that have been used, so two slots are always left.
+  claim @sample.held_count <= allowance_used(@stream, @watched.keys(), @allowance)
+  claim @allowance >= 0 and @allowance * @watched.size <= @budget - 2
+
   // While every edge fits, every edge is kept, and all the counts are exact.
-  claim if @edges_seen <= @budget { @sample.edges == @stream }
+  claim if @edges_seen <= @budget { is_permutation(@sample.edges, @stream) }
   claim if @edges_seen <= @budget + 1 { @triangles.is_exactly(triangles_in(@stream)) }
   claim if @edges_seen <= @budget + 1 { @wedges.is_exactly(wedges_in(@stream)) }
   claim if @edges_seen <= @budget + 1 {
@@ -91,12 +118,41 @@ pub type Estimator<Node: Key + Copy + Owned> {
 
 // The watch list can't be added to later, since a node's earlier edges would be gone by then.
 pub fn Estimator.new(budget: Budget, watch_list: [Node] = []) -> Estimator<Node> {
-  claim result.budget == budget and result.edges_seen == 0
+  claim result.budget == budget and result.allowance == 0 and result.edges_seen == 0
   claim every node: Node { result.watched.has(node) == watch_list.has(node) }
 
   var watched = Map<Node, NodeStats>()
   for node in watch_list { watched[node] = NodeStats {} }
   Estimator { budget, watched, sample: Sample.new(), stream: proof_only([]) }
+}
+
+// Makes an estimator that spends part of its budget on holding each watched node's first edges.
+pub fn Estimator.with_allowance(
+  budget: Budget,
+  watch_list: [Node],
+  allowance: Int,
+) -> Estimator<Node> fails BadAllowance {
+  claim if allowance < 0 {
+    fails :negative
+  } else if allowance * Set.of(watch_list).size > budget - 2 {
+    fails :too_large
+  } else {
+    succeeds
+      and result.budget == budget
+      and result.allowance == allowance
+      and result.edges_seen == 0
+  }
+
+  claim every node: Node {
+    if succeeds { result.watched.has(node) == watch_list.has(node) }
+  }
+
+  if allowance < 0 { fail :negative }
+  var estimator = Estimator<Node>.new(budget, watch_list)
+  most_held = allowance.checked_mul(estimator.watched.size) else fail :too_large
+  if most_held > budget - 2 { fail :too_large }
+  estimator.allowance = allowance
+  estimator
 }
 
 // Counts what the undirected edge between a and b adds to the network, and then decides whether to
@@ -106,7 +162,7 @@ pub fn Estimator.add(edit self, a: Node, b: Node, random: F64) fails Refusal {
   claim fails == (a == b or not (0.0 <= random < 1.0) or links(old @sample.edges, a, b))
   claim if fails { identical(self, old self) } else { @edges_seen == old @edges_seen + 1 }
   claim if succeeds { @stream == old @stream + [Edge { a, b }] }
-  claim @budget == old @budget
+  claim @budget == old @budget and @allowance == old @allowance
   claim every node: Node { @watched.has(node) == (old @watched).has(node) }
 
   // A refusal names the first of the edge's faults.
@@ -133,7 +189,8 @@ pub fn Estimator.add(edit self, a: Node, b: Node, random: F64) fails Refusal {
 
   // Each of those stands for as many as it takes to make up for the chance that its ordinary sides
   // were kept.
-  spec fair_scales = scales_after(old @edges_seen, old @budget)
+  spec held_before = old @sample.held_count
+  spec fair_scales = scales_after(old @edges_seen - held_before, old @budget - held_before)
   claim if succeeds {
     has_gained(@triangles, old @triangles, closed_in(old @sample, a, b, a), fair_scales)
   }
@@ -155,14 +212,32 @@ pub fn Estimator.add(edit self, a: Node, b: Node, random: F64) fails Refusal {
     has_gained(@wedges, old @wedges, made, fair_scales)
   }
 
-  // The edge takes the slot that its random number chooses, if any, and no other slot changes.
+  // The edge is held just if one of its ends is watched and has allowance left. No held edge
+  // leaves.
+  spec must_hold = (old self).has_allowance_left(a) or (old self).has_allowance_left(b)
   claim if succeeds {
-    before = old @sample.edges
-    @sample.edges == match choose_slot(old @edges_seen, @budget, random) {
-      some(slot) if slot < before.size => before.with_item_at(slot, Edge { a, b })
-      some(_) => before + [Edge { a, b }]
-      none => before
-    }
+    @sample.held() == (old @sample).held() + if must_hold { [Edge { a, b }] } else { [] }
+  }
+
+  // An ordinary edge takes the slot that its random number chooses, if any, and no other changes.
+  claim if succeeds and not must_hold {
+    before = (old @sample).ordinary()
+    @sample.ordinary()
+      == match choose_slot(old @edges_seen - held_before, @budget - held_before, random) {
+        some(slot) if slot < before.size => before.with_item_at(slot, Edge { a, b })
+        some(_) => before + [Edge { a, b }]
+        none => before
+      }
+  }
+
+  // A held edge evicts the ordinary one that its random number chooses, if the sample is full.
+  claim if succeeds and must_hold {
+    before = (old @sample).ordinary()
+    slot = choose_held_slot(old @edges_seen - held_before, @budget - held_before, random)
+    is_permutation(
+      @sample.ordinary(),
+      if slot < before.size { before.without(slot) } else { before },
+    )
   }
 
   // No estimate ever goes down.
@@ -178,10 +253,14 @@ pub fn Estimator.add(edit self, a: Node, b: Node, random: F64) fails Refusal {
   draw = Draw.of(random) else fail :bad_random
   if @sample.has(a, b) { fail :repeated_edge }
 
+  is_held =
+    is_under_allowance(@watched, a, @allowance) or is_under_allowance(@watched, b, @allowance)
+  (ordinary_seen, ordinary_budget) = @ordinary_share()
+
   proof graph.part_has_no_more(@sample.edges, @stream, a, b)
   corners = @sample.common_neighbors(a, b)
   closed = triangles_closed(@sample, a, b, corners)
-  scales = scales_after(@edges_seen, @budget)
+  scales = scales_after(ordinary_seen, ordinary_budget)
   @triangles = with_finds(@triangles, closed, scales)
   record_end(edit @watched, a, closed, scales)
   record_end(edit @watched, b, closed, scales)
@@ -194,13 +273,28 @@ pub fn Estimator.add(edit self, a: Node, b: Node, random: F64) fails Refusal {
   @wedges = with_finds(@wedges, wedges_made(@sample, a, b), scales)
 
   // This comes after the counting, since it may evict a side of one of those triangles.
-  if choose_slot(@edges_seen, @budget, draw) is some(slot) {
-    edge = Edge { a, b }
-    if slot < @sample.edges.size { @sample.replace(slot, edge) } else { @sample.push(edge) }
+  if is_held {
+    @sample.put_held(choose_held_slot(ordinary_seen, ordinary_budget, draw), Edge { a, b })
+  } else if choose_slot(ordinary_seen, ordinary_budget, draw) is some(slot) {
+    @sample.put_ordinary(slot, Edge { a, b })
   }
 
   @edges_seen += 1
   @stream = proof_only(@stream + [Edge { a, b }])
+}
+
+// How many ordinary edges have been accepted, and how much of the budget is left for them.
+fn Estimator.ordinary_share(self) -> (Size, Budget) {
+  claim result == (@edges_seen - @sample.held_count, @budget - @sample.held_count)
+  claim never panics
+
+  seen = Size.of(@edges_seen - @sample.held_count) else panic("a held edge has been accepted")
+  budget = Budget.of(@budget - @sample.held_count) else panic("the allowance leaves two slots")
+  (seen, budget)
+}
+
+spec fn Estimator.has_allowance_left(self, node: Node) -> Bool {
+  @watched.has(node) and degree_of(@stream, node) < @allowance
 }
 
 // How often two neighbors of a node are linked themselves, over the whole network. This is also
@@ -223,7 +317,22 @@ pub fn Estimator.is_exact(self) -> Bool {
   @edges_seen - 1 <= @budget
 }
 
-// The edges that are in the sample now, in no particular order.
+// How many of the sampled edges are held. One between two watched nodes counts once.
+pub fn Estimator.edges_held(self) -> Size {
+  claim result == @sample.held().size
+
+  @sample.held_count
+}
+
+// How many of a node's edges are held. That includes any that were held for their other end, so it
+// can be more than the allowance.
+pub fn Estimator.held_degree(self, node: Node) -> Size {
+  claim result == degree_of(@sample.held(), node)
+
+  @sample.held_degree(node)
+}
+
+// The edges that are in the sample now, held or not, in no particular order.
 pub fn Estimator.sampled_edges(self) -> [Edge<Node>] {
   claim result == @sample.edges and result.size == min(@edges_seen, @budget)
 

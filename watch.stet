@@ -26,6 +26,16 @@ pub fn NodeStats.clustering(self) -> F64? {
   closed_share(@triangles.estimate(), F64(@degree) * F64(@degree - 1) / 2.0)
 }
 
+// Whether a node is watched, and its next edge is among the first `allowance`.
+pub fn is_under_allowance<Node: Key + Copy + Owned>(
+  watched: Map<Node, NodeStats>,
+  node: Node,
+  allowance: Int,
+) -> Bool {
+  // The first test only saves a lookup.
+  allowance > 0 and watched.get(node) is some(stats) and stats.degree < allowance
+}
+
 // Records an edge at one of its ends, which is a corner of every triangle that the edge closed.
 pub fn record_end<Node: Key + Copy + Owned>(
   edit watched: Map<Node, NodeStats>,

@@ -24,10 +24,10 @@ data Account { site: Text, id: u32 }
 type Party = person(Account) | page(List<u8>) | nobody
 
 fn main() {
-  with_int_nodes(2, 1, 2, 0.5)
-  with_text_nodes(2, "a", "b", 0.5)
-  with_tuple_nodes(2, (1, "a"), (2, "b"), 0.5)
-  use_every_method<Party>(2, :person(Account { site: "a", id: 1 }), :nobody, 0.5)
+  with_int_nodes(3, 1, 1, 2, 0.5)
+  with_text_nodes(3, 1, "a", "b", 0.5)
+  with_tuple_nodes(3, 1, (1, "a"), (2, "b"), 0.5)
+  use_every_method<Party>(3, 1, :person(Account { site: "a", id: 1 }), :nobody, 0.5)
 }
 END
 stet release
