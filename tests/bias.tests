@@ -4,12 +4,12 @@ import random
 import triangles { Estimator }
 import ./network { Network, is_close }
 
-// All the ways that a stream can be sampled, which are equally likely. If the nth edge doesn't fit,
-// it's tried with n evenly spaced random numbers.
-fn every_outcome(network: Network, budget: Int) -> List<Estimator<Int>> {
-  var outcomes: List<Estimator<Int>> = [Estimator<Int>.new(budget, network.all_nodes())]
-  for seen, (a, b) in network.edges {
-    draws = if seen < budget { 1 } else { seen + 1 }
+// All the ways that a stream can be sampled, which are equally likely. An edge that doesn't fit is
+// tried with evenly spaced random numbers, one for each choice that it has.
+fn every_outcome(network: Network, start: Estimator<Int>) -> List<Estimator<Int>> {
+  var outcomes: List<Estimator<Int>> = [start]
+  for (a, b) in network.edges {
+    draws = choices(outcomes[0], a, b)
     outcomes = outcomes.flat_map(before => List.filled_by(draws, draw => {
       var after = copy before
       after.add(a, b, (F64(draw) + 0.5) / F64(draws))
@@ -20,27 +20,60 @@ fn every_outcome(network: Network, budget: Int) -> List<Estimator<Int>> {
   outcomes
 }
 
+// A held edge chooses among the ordinary ones in the sample, and the nth ordinary one among n
+// places.
+fn choices(before: Estimator<Int>, a: Int, b: Int) -> Int {
+  if before.edges_seen < before.budget { return 1 }
+  is_held =
+    [a, b].any(end => before.watched.get(end) is some(stats) and stats.degree < before.allowance)
+  (if is_held { before.budget } else { before.edges_seen + 1 }) - before.edges_held()
+}
+
 fn mean(outcomes: [Estimator<Int>], measure: fn(Estimator<Int>) -> F64) -> F64 {
   outcomes.sum(measure) / F64(outcomes.size)
 }
 
-test "over all the possible samples, each estimate averages to the true count" {
-  // Four nodes are all linked, and a fifth is linked to two of them.
-  var network = Network {
-    nodes: 5,
-    edges: [(0, 1), (0, 2), (0, 3), (1, 2), (1, 3), (2, 3), (4, 0), (4, 1)],
-  }
+// Four nodes are all linked, and a fifth is linked to two of them.
+fn four_and_one() -> Network {
+  Network { nodes: 5, edges: [(0, 1), (0, 2), (0, 3), (1, 2), (1, 3), (2, 3), (4, 0), (4, 1)] }
+}
 
-  var rng = random.new(each(0..4))
+test "over all the possible samples, each estimate averages to the true count" {
+  var network = four_and_one(), rng = random.new(each(0..4))
   rng.shuffle(edit network.edges)
 
-  outcomes = every_outcome(network, budget: each(2..=6))
+  outcomes = every_outcome(network, Estimator<Int>.new(each(2..=6), network.all_nodes()))
   expect is_close(mean(outcomes, one => one.triangles.estimate()), 5.0)
   expect is_close(mean(outcomes, one => one.wedges.estimate()), 19.0)
   for node in network.all_nodes() {
     estimate = mean(outcomes, one => one.watched[node].triangles.estimate())
     expect is_close(estimate, F64(network.triangles_at(node)))
   }
+}
+
+test "with an allowance, they do too, whenever the held edges come" {
+  var network = four_and_one(), rng = random.new(each(0..8))
+  rng.shuffle(edit network.edges)
+
+  (watch_list, allowance): (List<Int>, Int) =
+    each(([0], 1), ([0], 3), ([4], 2), ([0, 1], 2), ([2, 3, 4], 1))
+  budget = each(watch_list.size * allowance + 2..=6)
+  outcomes = every_outcome(network, Estimator<Int>.with_allowance(budget, watch_list, allowance))
+  expect is_close(mean(outcomes, one => one.triangles.estimate()), 5.0)
+  expect is_close(mean(outcomes, one => one.wedges.estimate()), 19.0)
+  for node in watch_list {
+    estimate = mean(outcomes, one => one.watched[node].triangles.estimate())
+    expect is_close(estimate, F64(network.triangles_at(node)))
+  }
+}
+
+test "a watched node that comes late to a clique is right on average" {
+  edges = [(2, 3), (2, 4), (3, 4), (2, 5), (3, 5), (1, 2), (4, 5), (1, 3), (1, 4), (1, 5)]
+  start = Estimator<Int>.with_allowance(budget: 4, watch_list: [1], allowance: 2)
+  outcomes = every_outcome(Network { nodes: 6, edges }, start)
+  expect is_close(mean(outcomes, one => one.triangles.estimate()), 10.0)
+  expect is_close(mean(outcomes, one => one.wedges.estimate()), 30.0)
+  expect is_close(mean(outcomes, one => one.watched[1].triangles.estimate()), 6.0)
 }
 
 test "a tenth of a large network gives estimates within a few percent" {

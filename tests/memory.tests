@@ -54,3 +54,13 @@ test "a long stream of new names takes no more memory than its sample" {
 
   expect edges_seen == edges
 }
+
+test "nor does one whose watched node outgrows its allowance" {
+  edges_held = tasks.isolated(limits, () => {
+    var estimator = Estimator<Text>.with_allowance(budget, ["hub"], budget - 2), rng = random.new(1)
+    for leaf in 0..200_000 { estimator.add("hub", "leaf {leaf}", rng.float()) }
+    estimator.edges_held()
+  })
+
+  expect edges_held == budget - 2
+}
