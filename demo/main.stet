@@ -9,7 +9,14 @@ const budget = 100_000
 
 fn main() -> u8 {
   watch_list: List<Text> = Env.args().map(name => "{name}")
-  var estimator = Estimator<Text>.new(budget, watch_list)
+  var estimator = Estimator<Text>.with_allowance(
+    budget,
+    watch_list,
+    allowance_for(watch_list),
+  ) catch _ {
+    panic("a quarter of the budget leaves room for the other edges")
+  }
+
   var rng = random.new(Random.below(Int.max_value()))
   var input = io.stdin(), line_number = 0
   while input.read_line() is some(line) {
@@ -27,6 +34,11 @@ fn main() -> u8 {
 
   print_estimates(estimator)
   0
+}
+
+// The watched nodes share a quarter of the budget.
+fn allowance_for(watch_list: [Text]) -> Int {
+  if watch_list.is_empty() { 0 } else { budget / 4 / Set.of(watch_list).size }
 }
 
 fn print_estimates(estimator: Estimator<Text>) {

@@ -82,3 +82,16 @@ test "past its budget, it says that the counts are estimated"
     "di: degree 0, triangles 0, clustering undefined",
   ]
 }
+
+test "the distinct watched nodes share a quarter of the budget, rounded down" {
+  expect allowance_for([]) == 0
+  expect allowance_for(["ann"]) == 25_000
+  expect allowance_for(["ann", "bo", "ann", "cy"]) == 8333
+  expect allowance_for(List.filled_by(25_000, node => "{node}")) == 1
+  expect allowance_for(List.filled_by(25_001, node => "{node}")) == 0
+}
+
+test "it needn't watch anyone" with Env = FakeEnv {}, Stdin = FakeStdin.new("ann bo\n") {
+  expect main() == 0
+  expect Console.out.utf8_lossy().lines() == ["edges 1, triangles 0, clustering undefined (exact)"]
+}
