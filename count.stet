@@ -28,10 +28,11 @@ pub fn Count.estimate(self) -> F64 {
 }
 
 // Returns the count after some more are found, each scaled for the chance that its sides were kept.
-pub fn with_finds(count: Count, more: Finds, scales: Scales) -> Count {
+pub inline fn with_finds(count: Count, more: Finds, scales: Scales) -> Count {
   proved require more.none_is_negative()
   claim has_gained(result, count, more, scales)
 
+  if more == Finds {} { return count }  // Most edges of a long stream find nothing.
   with_certain = increased(count, more.certain, 1.0)
   with_one_ordinary = increased(with_certain, more.one_ordinary, scales.one_edge)
   increased(with_one_ordinary, more.two_ordinary, scales.two_edges)

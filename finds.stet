@@ -6,7 +6,7 @@ import ./graph { closed_at, degree_of, links }
 import ./sample { Sample }
 
 // The triangles that an edge between a and b closes, given all of their third corners.
-pub fn triangles_closed<Node: Key + Copy + Owned>(
+pub inline fn triangles_closed<Node: Key + Copy + Owned>(
   sample: Sample<Node>,
   a: Node,
   b: Node,

@@ -53,6 +53,7 @@ pub fn Sample.degree(self, node: Node) -> Size {
 pub fn Sample.held_degree(self, node: Node) -> Size {
   claim result == degree_of(@held(), node)
 
+  if @held_count == 0 { return 0 }
   count_neighbors(@held_neighbors, node, proof_only(@held()))
 }
 
