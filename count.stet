@@ -40,8 +40,7 @@ pub inline fn with_finds(count: Count, more: Finds, scales: Scales) -> Count {
 
 // Returns the count after `more` are found, each of which stands for `scale` in the whole stream.
 fn increased(count: Count, more: Int, scale: Scale) -> Count {
-  require more >= 0
-
+  proved require more >= 0
   claim result.grew_from(count, more, scale)
 
   found = count.found.checked_add(more) else panic("a count has reached 2^63")

@@ -17,9 +17,18 @@ pub inline fn triangles_closed<Node: Key + Copy + Owned>(
     corners.has(node) == (links(sample.edges, a, node) and links(sample.edges, b, node))
   }
 
-  claim result == closed_in(sample, a, b, a)
+  claim result == closed_in(sample, a, b, a) and result.none_is_negative()
 
+  proof graph.one_path_per_corner(sample.edges, a, b, corners)
+  prove if sample.held_count == 0 { sample.ordinary() == sample.edges }
   if sample.held_count == 0 { return Finds { two_ordinary: corners.size } }
+
+  spec held =
+    corners.filter(node => links(sample.held(), a, node) and links(sample.held(), b, node))
+  spec ordinary =
+    corners.filter(node => not (links(sample.held(), a, node) or links(sample.held(), b, node)))
+  proof graph.one_path_per_corner(sample.held(), a, b, held)
+  proof graph.one_path_per_corner(sample.ordinary(), a, b, ordinary)
   Finds {
     certain: corners.count(corner => sample.holds(a, corner) and sample.holds(b, corner)),
     one_ordinary: corners.count(corner => sample.holds(a, corner) != sample.holds(b, corner)),
@@ -48,7 +57,9 @@ pub fn triangle_through<Node: Key + Copy + Owned>(
 pub fn wedges_made<Node: Key + Copy + Owned>(sample: Sample<Node>, a: Node, b: Node) -> Finds {
   claim result.certain == degree_of(sample.held(), a) + degree_of(sample.held(), b)
   claim result.one_ordinary == degree_of(sample.ordinary(), a) + degree_of(sample.ordinary(), b)
-  claim result.two_ordinary == 0
+  claim result.two_ordinary == 0 and result.none_is_negative()
+  claim result.certain + result.one_ordinary
+    == degree_of(sample.edges, a) + degree_of(sample.edges, b)
 
   certain = sample.held_degree(a) + sample.held_degree(b)
   Finds { certain, one_ordinary: sample.degree(a) + sample.degree(b) - certain }

@@ -40,6 +40,7 @@ pub spec fn has_first_edges<Node: Key + Copy + Owned>(
   node: Node,
   number: Int,
 ) -> Bool {
+  opaque
   every at, edge in all {
     if edge.touches(node) and degree_of(all[..at], node) < number { kept.has(edge) }
   }
@@ -167,4 +168,75 @@ pub proof fn part_has_no_more<Node: Key + Copy + Owned>(
     edge => edge,
     all.filter(edge => edge.touches(a) and links(all, b, edge.other_end(a))),
   )
+}
+
+// A node's first edges are still kept after one more arrives, if it's kept or isn't one of them.
+pub proof fn first_edges_after<Node: Key + Copy + Owned>(
+  before: [Edge<Node>],
+  after: [Edge<Node>],
+  all: [Edge<Node>],
+  edge: Edge<Node>,
+  number: Int,
+) {
+  require is_part_of(before, after)
+  claim every node: Node {
+    is_first = edge.touches(node) and degree_of(all, node) < number
+    if has_first_edges(before, all, node, number) and (after.has(edge) or not is_first) {
+      has_first_edges(after, all + [edge], node, number)
+    }
+  }
+
+  prove every at in 0..=all.size { (all + [edge])[..at] == all[..at] }
+}
+
+// A new edge gives no allowance back, and uses some if one of its ends has any left.
+pub proof fn allowance_used_after<Node: Key + Copy + Owned>(
+  edges: [Edge<Node>],
+  edge: Edge<Node>,
+  nodes: [Node],
+  allowance: Int,
+) {
+  spec uses_some = any node in nodes { edge.touches(node) and degree_of(edges, node) < allowance }
+  claim allowance_used(edges + [edge], nodes, allowance)
+    >= allowance_used(edges, nodes, allowance) + Int(uses_some)
+
+  if nodes.size > 0 {
+    allowance_used_after(edges, edge, nodes[..nodes.size - 1], allowance)
+  }
+}
+
+// A sample that has some of the edges, or all of them, still does after one more arrives.
+pub proof fn kept_after<Node: Key + Copy + Owned>(
+  before: [Edge<Node>],
+  after: [Edge<Node>],
+  all: [Edge<Node>],
+  edge: Edge<Node>,
+) {
+  require is_part_of(before, all), is_part_of(after, before + [edge])
+  claim is_part_of(after, all + [edge])
+  claim if is_permutation(before, all) and is_permutation(after, before + [edge]) {
+    is_permutation(after, all + [edge])
+  }
+}
+
+// A new edge makes the same wedges and triangles with some edges, whatever order they're in.
+pub proof fn order_is_ignored<Node: Key + Copy + Owned>(
+  kept: [Edge<Node>],
+  all: [Edge<Node>],
+  a: Node,
+  b: Node,
+) {
+  claim if is_permutation(kept, all) {
+    degree_of(kept, a) == degree_of(all, a)
+      and degree_of(kept, b) == degree_of(all, b)
+      and two_step_paths(kept, a, b) == two_step_paths(all, a, b)
+      and every node: Node { closed_at(kept, a, b, node) == closed_at(all, a, b, node) }
+  }
+
+  if is_permutation(kept, all) {
+    permutation_has_same_items(kept, all)
+    prove every x: Node {
+      every y: Node { links(kept, x, y) == links(all, x, y) }
+    }
+  }
 }

@@ -1,7 +1,7 @@
 // The edges that have been kept, in numbered slots, with an index from each node to its neighbors.
 // The first slots have the held edges, which never leave, and the rest have the ordinary ones.
 
-import ./graph { Edge, degree_of, is_simple, links, two_step_paths }
+import ./graph { Edge, degree_of, is_part_of, is_simple, links, two_step_paths }
 
 type Neighbors<Node: Key + Copy + Owned> = Map<Node, Set<Node>>
 
@@ -80,6 +80,13 @@ pub fn Sample.common_neighbors(self, a: Node, b: Node) -> List<Node> {
 pub fn Sample.put_ordinary(edit self, place: Size, take edge: Edge<Node>) {
   proved require place <= @ordinary().size
   proved require edge.a != edge.b and not links(@edges, edge.a, edge.b)
+  claim @held() == (old self).held() and @held_count == old @held_count
+
+  spec before = (old self).ordinary()
+  claim @ordinary()
+    == if place < before.size { before.with_item_at(place, old edge) } else { before + [old edge] }
+  claim if place == before.size { @edges == old @edges + [old edge] }
+  claim is_part_of(@edges, old @edges + [old edge])
 
   slot = @held_count + place
   if slot < @edges.size { @replace(slot, edge) } else { @push(edge) }
@@ -89,9 +96,21 @@ pub fn Sample.put_ordinary(edit self, place: Size, take edge: Edge<Node>) {
 pub fn Sample.put_held(edit self, place: Size, take edge: Edge<Node>) {
   proved require place <= @ordinary().size
   proved require edge.a != edge.b and not links(@edges, edge.a, edge.b)
+  claim @held() == (old self).held() + [old edge]
+
+  spec before = (old self).ordinary()
+  spec survivors = if place < before.size { before.without(place) } else { before }
+  claim is_permutation(@ordinary(), survivors)
+  claim if place == before.size { is_permutation(@edges, old @edges + [old edge]) }
+  claim is_part_of(@edges, old @edges + [old edge])
 
   @put_ordinary(place, edge)
-  @hold(@held_count + place)
+  prove @ordinary().without(place) == survivors
+
+  slot = @held_count + place
+  prove slot < @edges.size  // So this never panics, which an importer's release can't see.
+  if slot >= @edges.size { panic("the edge has just been put in that slot") }
+  @hold(slot)
 }
 
 // Puts an edge in a new slot.
@@ -142,6 +161,7 @@ pub fn Sample.hold(edit self, slot: Size) {
   require @held_count <= slot < @edges.size
   claim @edges == (old @edges).swapped(old @held_count, slot)
   claim @held() == (old self).held() + [(old @edges)[slot]]
+  claim is_permutation(@ordinary(), (old self).ordinary().without(slot - old @held_count))
 
   edge = @edges[slot]
   list(edit @held_neighbors, edge.a, edge.b)

@@ -17,7 +17,7 @@ import ./graph {
 }
 import ./reservoir { Draw, choose_held_slot, choose_slot, scales_after }
 import ./sample { Sample }
-import ./watch { is_under_allowance, record_corners, record_end }
+import ./watch { is_under_allowance, record_corners, record_end, without_repeats }
 
 // The most edges that the sample may hold. It's at least 2, since it takes two to find a triangle.
 // To check a number from outside, call `Budget.of(number)`.
@@ -120,9 +120,15 @@ pub type Estimator<Node: Key + Copy + Owned> {
 pub fn Estimator.new(budget: Budget, watch_list: [Node] = []) -> Estimator<Node> {
   claim result.budget == budget and result.allowance == 0 and result.edges_seen == 0
   claim every node: Node { result.watched.has(node) == watch_list.has(node) }
+  claim result.watched.keys() == without_repeats(watch_list)
 
   var watched = Map<Node, NodeStats>()
-  for node in watch_list { watched[node] = NodeStats {} }
+  for at, node in watch_list {
+    invariant watched.keys() == without_repeats(watch_list[..at])
+
+    watched[node] = NodeStats {}
+  }
+
   Estimator { budget, watched, sample: Sample.new(), stream: proof_only([]) }
 }
 
@@ -134,7 +140,7 @@ pub fn Estimator.with_allowance(
 ) -> Estimator<Node> fails BadAllowance {
   claim if allowance < 0 {
     fails :negative
-  } else if allowance * Set.of(watch_list).size > budget - 2 {
+  } else if allowance * without_repeats(watch_list).size > budget - 2 {
     fails :too_large
   } else {
     succeeds
@@ -143,9 +149,7 @@ pub fn Estimator.with_allowance(
       and result.edges_seen == 0
   }
 
-  claim every node: Node {
-    if succeeds { result.watched.has(node) == watch_list.has(node) }
-  }
+  claim if succeeds { result.watched.keys() == without_repeats(watch_list) }
 
   if allowance < 0 { fail :negative }
   var estimator = Estimator<Node>.new(budget, watch_list)
@@ -164,6 +168,7 @@ pub fn Estimator.add(edit self, a: Node, b: Node, random: F64) fails Refusal {
   claim if succeeds { @stream == old @stream + [Edge { a, b }] }
   claim @budget == old @budget and @allowance == old @allowance
   claim every node: Node { @watched.has(node) == (old @watched).has(node) }
+  claim @watched.keys() == (old @watched).keys()
 
   // A refusal names the first of the edge's faults.
   claim if a == b {
@@ -189,8 +194,9 @@ pub fn Estimator.add(edit self, a: Node, b: Node, random: F64) fails Refusal {
 
   // Each of those stands for as many as it takes to make up for the chance that its ordinary sides
   // were kept.
-  spec held_before = old @sample.held_count
-  spec fair_scales = scales_after(old @edges_seen - held_before, old @budget - held_before)
+  spec seen = (old self).ordinary_share().0
+  spec slots = (old self).ordinary_share().1
+  spec fair_scales = scales_after(seen, slots)
   claim if succeeds {
     has_gained(@triangles, old @triangles, closed_in(old @sample, a, b, a), fair_scales)
   }
@@ -222,18 +228,17 @@ pub fn Estimator.add(edit self, a: Node, b: Node, random: F64) fails Refusal {
   // An ordinary edge takes the slot that its random number chooses, if any, and no other changes.
   claim if succeeds and not must_hold {
     before = (old @sample).ordinary()
-    @sample.ordinary()
-      == match choose_slot(old @edges_seen - held_before, @budget - held_before, random) {
-        some(slot) if slot < before.size => before.with_item_at(slot, Edge { a, b })
-        some(_) => before + [Edge { a, b }]
-        none => before
-      }
+    @sample.ordinary() == match choose_slot(seen, slots, random) {
+      some(slot) if slot < before.size => before.with_item_at(slot, Edge { a, b })
+      some(_) => before + [Edge { a, b }]
+      none => before
+    }
   }
 
   // A held edge evicts the ordinary one that its random number chooses, if the sample is full.
   claim if succeeds and must_hold {
     before = (old @sample).ordinary()
-    slot = choose_held_slot(old @edges_seen - held_before, @budget - held_before, random)
+    slot = choose_held_slot(seen, slots, random)
     is_permutation(
       @sample.ordinary(),
       if slot < before.size { before.without(slot) } else { before },
@@ -258,6 +263,7 @@ pub fn Estimator.add(edit self, a: Node, b: Node, random: F64) fails Refusal {
   (ordinary_seen, ordinary_budget) = @ordinary_share()
 
   proof graph.part_has_no_more(@sample.edges, @stream, a, b)
+  proof graph.order_is_ignored(@sample.edges, @stream, a, b)
   corners = @sample.common_neighbors(a, b)
   closed = triangles_closed(@sample, a, b, corners)
   scales = scales_after(ordinary_seen, ordinary_budget)
@@ -279,6 +285,19 @@ pub fn Estimator.add(edit self, a: Node, b: Node, random: F64) fails Refusal {
     @sample.put_ordinary(slot, Edge { a, b })
   }
 
+  proof graph.first_edges_after(
+    (old @sample).held(),
+    @sample.held(),
+    @stream,
+    Edge { a, b },
+    @allowance,
+  )
+  prove if @edges_seen < @budget {
+    is_permutation(@sample.edges, old @sample.edges + [Edge { a, b }])
+  }
+
+  proof graph.kept_after(old @sample.edges, @sample.edges, @stream, Edge { a, b })
+  proof graph.allowance_used_after(@stream, Edge { a, b }, @watched.keys(), @allowance)
   @edges_seen += 1
   @stream = proof_only(@stream + [Edge { a, b }])
 }
@@ -286,6 +305,7 @@ pub fn Estimator.add(edit self, a: Node, b: Node, random: F64) fails Refusal {
 // How many ordinary edges have been accepted, and how much of the budget is left for them.
 fn Estimator.ordinary_share(self) -> (Size, Budget) {
   claim result == (@edges_seen - @sample.held_count, @budget - @sample.held_count)
+  claim min(result.0, result.1) == @sample.edges.size - @sample.held_count
   claim never panics
 
   seen = Size.of(@edges_seen - @sample.held_count) else panic("a held edge has been accepted")

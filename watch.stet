@@ -45,6 +45,7 @@ pub fn record_end<Node: Key + Copy + Owned>(
 ) {
   proved require closed.none_is_negative()
   claim every node: Node { watched.has(node) == (old watched).has(node) }
+  claim watched.keys() == (old watched).keys()
   claim every node: Node {
     node == end or identical(watched.get(node), (old watched).get(node))
   }
@@ -74,9 +75,11 @@ pub fn record_corners<Node: Key + Copy + Owned>(
   }
 
   claim has_recorded(watched, old watched, sample, a, b, corners, scales)
+  claim watched.keys() == (old watched).keys()
 
   for at, corner in corners {
     invariant has_recorded(watched, old watched, sample, a, b, corners[..at], scales)
+    invariant watched.keys() == (old watched).keys()
 
     if edit watched.get(corner) is some(stats) {
       stats.triangles = with_finds(stats.triangles, triangle_through(sample, a, b, corner), scales)
@@ -103,4 +106,11 @@ pub spec fn has_recorded<Node: Key + Copy + Owned>(
       identical(watched.get(node), earlier.get(node))
     }
   }
+}
+
+// Each node once, at the place where it's first listed.
+pub spec fn without_repeats<Node: Key + Copy + Owned>(nodes: [Node]) -> [Node] {
+  last = nodes.last() else return []
+  earlier = without_repeats(nodes[..nodes.size - 1])
+  if earlier.has(last) { earlier } else { earlier + [last] }
 }
