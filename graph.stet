@@ -52,6 +52,8 @@ pub spec fn allowance_used<Node: Key + Copy + Owned>(
   nodes: [Node],
   allowance: Int,
 ) -> Int {
+  claim result <= allowance * nodes.size
+
   nodes.sum(node => min(degree_of(edges, node), allowance))
 }
 
