@@ -187,8 +187,6 @@ pub proof fn first_edges_after<Node: Key + Copy + Owned>(
       has_first_edges(after, all + [edge], node, number)
     }
   }
-
-  prove every at in 0..=all.size { (all + [edge])[..at] == all[..at] }
 }
 
 // A new edge gives no allowance back, and uses some if one of its ends has any left.
@@ -236,7 +234,6 @@ pub proof fn order_is_ignored<Node: Key + Copy + Owned>(
   }
 
   if is_permutation(kept, all) {
-    permutation_has_same_items(kept, all)
     prove every x: Node {
       every y: Node { links(kept, x, y) == links(all, x, y) }
     }

@@ -105,7 +105,6 @@ pub fn Sample.put_held(edit self, place: Size, take edge: Edge<Node>) {
   claim is_part_of(@edges, old @edges + [old edge])
 
   @put_ordinary(place, edge)
-  prove @ordinary().without(place) == survivors
 
   slot = @held_count + place
   prove slot < @edges.size  // So this never panics, which an importer's release can't see.

@@ -308,7 +308,6 @@ fn Estimator.ordinary_share(self) -> (Size, Budget) {
   claim min(result.0, result.1) == @sample.edges.size - @sample.held_count
   claim never panics
 
-  prove @sample.held_count <= @allowance * @watched.size
   seen = Size.of(@edges_seen - @sample.held_count) else panic("a held edge has been accepted")
   budget = Budget.of(@budget - @sample.held_count) else panic("the allowance leaves two slots")
   (seen, budget)
