@@ -56,6 +56,13 @@ pub fn choose_held_slot(seen: Size, budget: Budget, draw: Draw) -> Size {
 }
 
 pub fn scales_after(seen: Int, budget: Budget) -> Scales {
+  claim if seen <= budget {
+    result.one_edge == 1.0 and result.two_edges == 1.0
+  } else {
+    is_about(result.one_edge, F64(seen) / F64(budget))
+      and is_about(result.two_edges, pairs(seen) / pairs(budget))
+  }
+
   Scales {
     one_edge: scale_for_one_edge(seen, budget),
     two_edges: scale_for_two_edges(seen, budget),
