@@ -25,19 +25,65 @@ A node can be an Int, a Text or another key of a Map.
 | On an Estimator | What it is |
 |-|-|
 | `new(budget, watch_list)` | An estimator that keeps at most `budget` edges. That has to be at least 2, which `Budget.of(n)` checks. The watch list is optional. |
+| `with_allowance(budget, watch_list, allowance)` | The same, but it holds each watched node's first `allowance` edges. It fails with `:negative`, or with `:too_large` if the allowance times the number of distinct watched nodes is more than `budget - 2`. |
 | `add(a, b, random)` | Takes an edge, and a fresh uniform number with `0 <= random < 1`. It fails with `:self_loop`, `:bad_random` or `:repeated_edge`, and then nothing has changed. |
 | `triangles`, `wedges` | Counts for the whole network. A wedge is a pair of neighbors of one node. |
 | `clustering()` | The share of wedges whose two neighbors are linked, or none if no wedge has been found. |
 | `watched` | A Map from each watched node to its `degree`, `triangles` and `clustering()`. That ratio is none for a degree under 2. |
 | `is_exact()` | Whether the counts are sure to be exact, as they are for the first `budget + 1` edges. |
-| `budget`, `edges_seen`, `sampled_edges()` | The limit, how many edges were accepted, and those that are kept. |
+| `budget`, `edges_seen`, `sampled_edges()` | The limit, how many edges were accepted, and those that are kept, held or not. |
+| `allowance`, `edges_held()`, `held_degree(node)` | The allowance, how many edges are held, and how many of one node's edges are. |
 
 A count's `estimate()` is the number that were `found` in the sample, plus an estimate of those that were `missed`. Counts are right on average, but one run can be far off. If few were found, you need a larger budget. Finding many isn't enough if most of the triangles share a few edges, since the estimate then turns on whether those were kept. Ratios can be biased when little was found, since they're capped at 1, and the overall one divides by an estimate.
 
 **Send each edge once.** A repeat, in either direction, is only noticed while its first copy is in the sample. Otherwise it inflates the counts. If your data lists both directions, send just those with `a < b`.
 
+## Choosing an allowance
+A node with few edges soon has none left in the sample, so its count is little better than a guess. An allowance spends part of the budget on the nodes that you watch. An edge is *held* if it arrives while either end is a watched node whose degree is under the allowance. A held edge takes one place in the sample and never leaves, and the *ordinary* edges share the other places. Allowance that isn't used takes no room.
+
+```stet
+import graphs/triangles { Estimator }
+import random
+
+fn main() -> u8 {
+  var rng = random.new(42)
+  var network = Estimator<Int>.with_allowance(budget: 100, watch_list: [1], allowance: 20) catch e {
+    Log.line("{e}")
+    return 1
+  }
+
+  for friend in [2, 3] { network.add(1, friend, rng.float()) }
+  for other in 4..100_000 { network.add(other, -other, rng.float()) }
+  network.add(2, 3, rng.float())
+
+  Console.print("held at 1: {network.held_degree(1)}")  // 2
+  Console.print("triangles at 1: {network.watched[1].triangles.estimate()}")  // 1
+  0
+}
+```
+
+**Aim for a little over the degree that you expect a watched node to have,** so long as that comes to no more than about a quarter of the budget for all of them. If you don't know their degrees, divide a quarter of the budget among them, as the demo does.
+
+These errors are for a made-up social network of 300,000 edges in a random order, with a budget of 30,000 and 100 watched nodes. Each is the root mean square of the relative error in the triangles, over 200 runs. To repeat them, build bench/allowance.stet and give it `typical 200 0 5 10 20 299` or `hubs 200 0 75 150 299`.
+
+| Watching | Allowance | Edges held | Error at watched nodes | Of those, reading 0 | Error overall |
+|-|-:|-:|-:|-:|-:|
+| Typical nodes, with a median degree of 14 and at least 3 triangles | none | 0 | 225% | 62% | 1.6% |
+| | 5 | 500 | 155% | 6.8% | 1.6% |
+| | 10 | 999 | 89% | 0.5% | 1.5% |
+| | 20 | 1,480 | 61% | 0.4% | 1.7% |
+| | 299 | 1,998 | 58% | 0.4% | 1.6% |
+| The largest hubs, with a median degree of 270 | none | 0 | 40.2% | 0% | 1.6% |
+| | 75 | 7,338 | 37.7% | 0% | 2.0% |
+| | 150 | 14,719 | 31.5% | 0% | 2.7% |
+| | 299 | 25,220 | 28.1% | 0% | 6.0% |
+
+**An allowance can cost the overall estimate.** It stays right on average, but each held edge leaves one place fewer for the rest of the network. Above, holding a quarter of the budget raised the overall error by a quarter, and holding most of it nearly quadrupled it. The largest allowance can leave just two places, and the overall estimate is then of little use.
+
+**A watched node's count is still an estimate, even when all its edges are held.** A triangle's third side joins two of the node's neighbors, and is usually ordinary. Unless it comes last, the triangle is only found if that side was kept. That's the 58% that remains above, where every edge of the typical nodes is held. A larger budget lowers it.
+
 ## The demo
-demo/main.stet reads an edge list, and watches the nodes that you name. A line whose first word starts with # is a comment, so take the # off names such as hashtags.
+demo/main.stet reads an edge list, and watches the nodes that you name. They share a quarter of its budget of 100,000 as their allowance. A line whose first word starts with # is a comment, so take the # off names such as hashtags.
 
     $ stet build demo/main.stet -o tmp/demo
     $ printf 'ann bo\nbo cy\ncy ann\ncy di\n' | tmp/demo cy
@@ -52,23 +98,28 @@ Memory depends on the budget and the watch list, and not on the stream's length.
 | 100,000 | 8 s | 31 MB | 2.6% | 6.2% in 40 runs |
 | 1,000,000 | 22 s | 275 MB | 0.3% | 0.4% in 20 runs |
 
+Those have no allowance. A held edge is indexed twice, so it takes up to twice the memory. With half of the larger budget held, the ring took 356 MB and about a tenth longer.
+
 ## What's proved
-These are proved for Int, Text and `(Int, Text)` nodes, with any edges and any random numbers, however long the stream.
+These are proved for Int, Text and `(Int, Text)` nodes, with any edges, any random numbers and any allowance, however long the stream.
+- An allowance is refused exactly when it's negative, or when it times the number of distinct watched nodes is more than the budget less 2. The watch list keeps its order.
+- A watched node's first edges, up to the allowance, are always in the sample. An edge is held exactly when one of its ends is watched and has a degree under the allowance, and then it never leaves. `edges_held()` and `held_degree()` count just those edges.
 - While `is_exact()`, the counts of triangles and wedges are exact, and so are each watched node's triangles: `found` is the true number, and `missed` is 0. A watched node's degree is always the number of accepted edges that touch it.
 - After that, `found` is never more than the true number, so long as no edge is repeated. If nothing was found, the estimate is 0, so a network without triangles is never said to have any.
 - An edge is refused exactly when it's a self-loop, has a bad random number or is already in the sample, and the refusal names the first of those that applies. A refusal changes nothing.
-- The sample holds every edge until it reaches its budget, and exactly that many afterward. The nth edge then takes slot floor(random × n), or is dropped if there's no such slot. No other slot changes.
+- The sample has every edge until it reaches its budget, and exactly that many afterward, of which at least two are ordinary. With s ordinary edges in it, the nth ordinary edge then evicts the one at place floor(random × n), or is dropped if there's no such place. A held edge evicts the one at place floor(random × s). No other edge leaves.
 - Each edge adds to `found` just the triangles and wedges that it makes with the sample as it was on arrival, whatever is then dropped or evicted. The same goes for a watched node's triangles.
-- Each of those adds its scale, less 1, to `missed`. The scale is 1 while all the earlier edges are in the sample. After that, with n earlier edges and a budget of m, it's n / m for a wedge and n(n − 1) / (m(m − 1)) for a triangle, to one part in 10^14.
+- Each of those adds its scale, less 1, to `missed`. The scale is 1 while all the earlier edges are in the sample, or if none of its earlier sides is ordinary. Otherwise, with n earlier ordinary edges of which s are in the sample, it's n / s for one ordinary side and n(n − 1) / (s(s − 1)) for two, to one part in 10^14.
 - A count's estimate is `found` plus `missed`, and never goes down, even by rounding.
 - The overall clustering ratio is three times the estimate of triangles over that of wedges, and a node's is its estimate of triangles over its pairs of neighbors. Each is capped at 1, is never negative, and is none exactly when it would divide by 0.
 
 The proofs stop at other types of node, which run the same code but aren't covered here, and they set no bound on the rounding that builds up as floats are added to `missed`.
 
 ## What's only tested or checked
-- That those slots and scales make the estimates right on average. Tests compare each step with a slow model, for Int and Text nodes, average the estimates over every possible sample of a small network, and check the error on streams of up to 100 million edges. Nothing checks that your random numbers are fair.
+- That those places and scales make the estimates right on average. With and without an allowance, tests compare each step with a slow model, for Int and Text nodes, and average the estimates over every possible sample of a small network. Without one, they check the error on streams of up to 100 million edges. Nothing checks that your random numbers are fair.
 - That memory doesn't grow with the stream. Tests run hubs that fade, and long streams of new nodes, under a limit on the heap. How often spare room is trimmed is proved, but that this frees it is only tested.
-- That a program which imports the package passes `stet release`. A script tries the example above, and every method with four types of node.
-- The watch list's order, and the demo.
-- The times, sizes and errors under Cost were measured by hand.
+- That a program which imports the package passes `stet release`. A script tries the examples above, and every method with four types of node.
+- That an estimator without an allowance gives the same answers, to the last bit, as it did before there were allowances.
+- The demo.
+- The times, sizes and errors in the tables were measured by hand.
 - It would panic after 2^56 edges, or if a count reached 2^63. Both are checked at run time, and no count can get there while the number of edges times the budget is less than 2^63.

@@ -10,11 +10,18 @@ stet new "$folder/importer" tool empty
 cd "$folder/importer"
 stet add "$package" graphs/triangles
 
-# The README's example.
-sed -n '/^```stet$/,/^```$/p' "$package/README.md" | grep -v '^```' > src/main.stet
-stet release
-out/main > printed.txt
+# Releases the README's nth example, and runs it.
+run_example() {
+  awk -v n="$1" '/^```/ { inside = $0 == "```stet" && ++seen == n; next } inside' \
+    "$package/README.md" > src/main.stet
+  stet release
+  out/main > printed.txt
+}
+
+run_example 1
 printf 'triangles: 1\nclustering: 0.6\ntriangles at 3: 1\n' | diff - printed.txt
+run_example 2
+printf 'held at 1: 2\ntriangles at 1: 1\n' | diff - printed.txt
 
 # Every method, with proved.stet's types of node and with one that only the importer knows.
 sed 's|^import \./triangles|import graphs/triangles|' "$package/proved.stet" > src/main.stet
