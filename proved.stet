@@ -34,6 +34,7 @@ fn use_every_method<Node: Key + Copy + Owned>(
   _ = Estimator<Node>.new(budget)
   var estimator = Estimator<Node>.with_allowance(budget, [a], allowance)
   estimator.add(a, b, random)
+  estimator.raise_budget(budget)
   _ = estimator.clustering()
   _ = estimator.is_exact()
   _ = estimator.edges_held()

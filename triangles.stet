@@ -54,6 +54,18 @@ pub BadAllowance is Shown {
   }
 }
 
+// Why a budget wasn't raised.
+pub type BadBudget = lower | edge_was_lost
+
+pub BadBudget is Shown {
+  fn text(self) -> LogLine {
+    match self {
+      :lower => "the budget can't be lowered"
+      :edge_was_lost => "the budget can't be raised once an edge has been dropped or evicted"
+    }
+  }
+}
+
 // The estimates for one stream. A Node is whatever identifies a node, such as an Int or a Text.
 pub type Estimator<Node: Key + Copy + Owned> {
   pub readonly budget: Budget,
@@ -300,6 +312,25 @@ pub fn Estimator.add(edit self, a: Node, b: Node, random: F64) fails Refusal {
   proof graph.allowance_used_after(@stream, Edge { a, b }, @watched.keys(), @allowance)
   @edges_seen += 1
   @stream = proof_only(@stream + [Edge { a, b }])
+}
+
+// Lets the sample grow to a new budget. The room takes no memory until it's used.
+pub fn Estimator.raise_budget(edit self, budget: Int) fails BadBudget {
+  claim if budget < old @budget {
+    fails :lower
+  } else if budget > old @budget and old @edges_seen > old @budget {
+    fails :edge_was_lost
+  } else {
+    succeeds and @budget == budget
+  }
+
+  claim if fails or budget == old @budget { identical(self, old self) }
+  claim identical(self, Estimator { ..old self, budget: @budget })
+
+  if budget < @budget { fail :lower }
+  if budget == @budget { return }
+  if @edges_seen > @budget { fail :edge_was_lost }
+  @budget = budget
 }
 
 // How many ordinary edges have been accepted, and how much of the budget is left for them.
