@@ -92,6 +92,12 @@ pub spec fn has_gained(after: Count, before: Count, more: Finds, scales: Scales)
     and (scales.one_edge != 1.0 or scales.two_edges != 1.0 or after.missed == before.missed)
 }
 
+// The part of that which holds whatever the scales were.
+pub spec fn has_found(after: Count, before: Count, more: Finds) -> Bool {
+  after.found == before.found + more.certain + more.one_ordinary + more.two_ordinary
+    and after.estimate() >= before.estimate()
+}
+
 pub spec fn Finds.none_is_negative(self) -> Bool {
   @certain >= 0 and @one_ordinary >= 0 and @two_ordinary >= 0
 }

@@ -15,7 +15,8 @@ import ./graph {
   allowance_used, closed_at, degree_of, has_first_edges, is_part_of, links, triangles_at,
   triangles_in, two_step_paths, wedges_in,
 }
-import ./reservoir { Draw, choose_held_slot, choose_slot, scales_after }
+import ./periods { Periods }
+import ./reservoir { Draw, Scales, choose_held_slot, choose_slot, scales_after }
 import ./sample { Sample }
 import ./watch { is_under_allowance, record_corners, record_end, without_repeats }
 
@@ -54,14 +55,16 @@ pub BadAllowance is Shown {
   }
 }
 
-// Why a budget wasn't raised.
-pub type BadBudget = lower | edge_was_lost
+// Why a budget wasn't raised. Counts are promised to be exact for the first budget + 1 edges, so
+// once an edge has been dropped or evicted, the stream has to be longer than that already.
+pub type BadBudget = lower | ahead_of_stream
 
 pub BadBudget is Shown {
   fn text(self) -> LogLine {
     match self {
       :lower => "the budget can't be lowered"
-      :edge_was_lost => "the budget can't be raised once an edge has been dropped or evicted"
+      :ahead_of_stream =>
+        "an edge has been lost, so the new budget can't be more than the edges so far less 2"
     }
   }
 }
@@ -85,12 +88,18 @@ pub type Estimator<Node: Key + Copy + Owned> {
   pub readonly watched: Map<Node, NodeStats>,
 
   sample: Sample<Node>,
+  periods: Periods<Node>,
 
   // Every edge that has been accepted. It's only for the claims, and takes no memory.
   stream: ProofOnly<List<Edge<Node>>>,
 }
-  // The sample fills its budget, and never exceeds it.
-  claim @sample.edges.size == min(@edges_seen, @budget)
+  // The sample never exceeds its budget. It fills it, though that takes longer after a late raise.
+  claim @sample.edges.size <= min(@edges_seen, @budget)
+  claim if @periods.has_late_raise() {
+    @edges_seen > @budget + 1
+  } else {
+    @sample.edges.size == min(@edges_seen, @budget)
+  }
 
   // A watched node's first edges, up to the allowance, are held however long the stream is.
   claim every node: Node {
@@ -141,7 +150,13 @@ pub fn Estimator.new(budget: Budget, watch_list: [Node] = []) -> Estimator<Node>
     watched[node] = NodeStats {}
   }
 
-  Estimator { budget, watched, sample: Sample.new(), stream: proof_only([]) }
+  Estimator {
+    budget,
+    watched,
+    sample: Sample.new(),
+    periods: Periods.new(),
+    stream: proof_only([]),
+  }
 }
 
 // Makes an estimator that spends part of its budget on holding each watched node's first edges.
@@ -181,6 +196,11 @@ pub fn Estimator.add(edit self, a: Node, b: Node, random: F64) fails Refusal {
   claim @budget == old @budget and @allowance == old @allowance
   claim every node: Node { @watched.has(node) == (old @watched).has(node) }
   claim @watched.keys() == (old @watched).keys()
+  claim if succeeds {
+    @sample.edges.size == min(old @sample.edges.size + 1, @budget)
+  }
+
+  claim @periods.has_late_raise() == (old @periods).has_late_raise()
 
   // A refusal names the first of the edge's faults.
   claim if a == b {
@@ -204,24 +224,30 @@ pub fn Estimator.add(edit self, a: Node, b: Node, random: F64) fails Refusal {
     }
   }
 
+  claim if succeeds {
+    @wedges.found
+      == old @wedges.found + degree_of(old @sample.edges, a) + degree_of(old @sample.edges, b)
+  }
+
   // Each of those stands for as many as it takes to make up for the chance that its ordinary sides
-  // were kept.
+  // were kept. After a late raise, that also depends on when they arrived, which is only tested.
+  spec is_uniform = not (old @periods).has_late_raise()
   spec seen = (old self).ordinary_share().0
   spec slots = (old self).ordinary_share().1
   spec fair_scales = scales_after(seen, slots)
-  claim if succeeds {
+  claim if succeeds and is_uniform {
     has_gained(@triangles, old @triangles, closed_in(old @sample, a, b, a), fair_scales)
   }
 
   claim every node: Node {
-    if succeeds and (old @watched).get(node) is some(before) {
+    if succeeds and is_uniform and (old @watched).get(node) is some(before) {
       at_node = closed_in(old @sample, a, b, node)
       has_gained(@watched[node].triangles, before.triangles, at_node, fair_scales)
     }
   }
 
   // The edge makes a wedge with each sampled edge at either end, and only that one had to be kept.
-  claim if succeeds {
+  claim if succeeds and is_uniform {
     made = Finds {
       certain: degree_of((old @sample).held(), a) + degree_of((old @sample).held(), b),
       one_ordinary: degree_of((old @sample).ordinary(), a) + degree_of((old @sample).ordinary(), b),
@@ -278,22 +304,28 @@ pub fn Estimator.add(edit self, a: Node, b: Node, random: F64) fails Refusal {
   proof graph.order_is_ignored(@sample.edges, @stream, a, b)
   corners = @sample.common_neighbors(a, b)
   closed = triangles_closed(@sample, a, b, corners)
-  scales = scales_after(ordinary_seen, ordinary_budget)
+  usual = scales_after(ordinary_seen, ordinary_budget)
+  scales = @periods.triangle_scales(@sample, a, b, corners, usual)
   @triangles = with_finds(@triangles, closed, scales)
   record_end(edit @watched, a, closed, scales)
   record_end(edit @watched, b, closed, scales)
-  record_corners(edit @watched, @sample, a, b, corners, scales)
+  record_corners(edit @watched, @sample, @periods, a, b, corners, usual)
 
   // Leaving the other nodes alone is the same as adding no triangles to them.
   prove every same: Count { has_gained(same, same, Finds {}, scales) }
 
   // Wedges come from the sample too, since an exact count would need every node's degree.
-  @wedges = with_finds(@wedges, wedges_made(@sample, a, b), scales)
+  wedges = wedges_made(@sample, a, b)
+  @wedges = with_finds(@wedges, wedges, @periods.wedge_scales(a, b, wedges.one_ordinary, usual))
 
   // This comes after the counting, since it may evict a side of one of those triangles.
   if is_held {
-    @sample.put_held(choose_held_slot(ordinary_seen, ordinary_budget, draw), Edge { a, b })
+    slot = choose_held_slot(ordinary_seen, ordinary_budget, draw)
+    @periods.vacate(@sample, slot)
+    @sample.put_held(slot, Edge { a, b })
   } else if choose_slot(ordinary_seen, ordinary_budget, draw) is some(slot) {
+    @periods.vacate(@sample, slot)
+    @periods.record(a, b)
     @sample.put_ordinary(slot, Edge { a, b })
   }
 
@@ -312,34 +344,61 @@ pub fn Estimator.add(edit self, a: Node, b: Node, random: F64) fails Refusal {
   proof graph.allowance_used_after(@stream, Edge { a, b }, @watched.keys(), @allowance)
   @edges_seen += 1
   @stream = proof_only(@stream + [Edge { a, b }])
+
+  took_last_slot = ordinary_seen == ordinary_budget - 1
+  if took_last_slot and @periods.has_late_raise() {
+    @periods.begin(@edges_seen, usual, @usual_scales())
+  }
 }
 
 // Lets the sample grow to a new budget. The room takes no memory until it's used.
 pub fn Estimator.raise_budget(edit self, budget: Int) fails BadBudget {
+  spec is_late = budget > old @budget and old @sample.edges.size < old @edges_seen
   claim if budget < old @budget {
     fails :lower
-  } else if budget > old @budget and old @edges_seen > old @budget {
-    fails :edge_was_lost
+  } else if is_late and old @edges_seen <= budget + 1 {
+    fails :ahead_of_stream
   } else {
     succeeds and @budget == budget
   }
 
   claim if fails or budget == old @budget { identical(self, old self) }
-  claim identical(self, Estimator { ..old self, budget: @budget })
+
+  // No count, degree or edge changes, and nor does the watch list or the allowance.
+  claim identical(self, Estimator { ..old self, budget: @budget, periods: @periods })
+  claim if not is_late { identical(@periods, old @periods) }
 
   if budget < @budget { fail :lower }
   if budget == @budget { return }
-  if @edges_seen > @budget { fail :edge_was_lost }
+
+  has_lost_an_edge = @sample.edges.size < @edges_seen
+  if has_lost_an_edge and @edges_seen - 1 <= budget { fail :ahead_of_stream }
+  if has_lost_an_edge {
+    // While there's room, the usual scales are 1.
+    @periods.begin(@edges_seen, @usual_scales(), Scales { one_edge: 1.0, two_edges: 1.0 })
+  }
+
   @budget = budget
 }
 
-// How many ordinary edges have been accepted, and how much of the budget is left for them.
+fn Estimator.usual_scales(self) -> Scales {
+  (seen, budget) = @ordinary_share()
+  scales_after(seen, budget)
+}
+
+// How many ordinary edges have competed for the slots, and how much of the budget is left for them.
+// While there's room, any that were lost before a raise are left out, so that new ones are kept.
 fn Estimator.ordinary_share(self) -> (Size, Budget) {
-  claim result == (@edges_seen - @sample.held_count, @budget - @sample.held_count)
+  spec has_room = @sample.edges.size < @budget
+  claim result.0
+    == if has_room { @sample.ordinary().size } else { @edges_seen - @sample.held_count }
+  claim if not @periods.has_late_raise() { result.0 == @edges_seen - @sample.held_count }
+  claim result.1 == @budget - @sample.held_count
   claim min(result.0, result.1) == @sample.edges.size - @sample.held_count
   claim never panics
 
-  seen = Size.of(@edges_seen - @sample.held_count) else panic("a held edge has been accepted")
+  edges = if @sample.edges.size < @budget { @sample.edges.size } else { @edges_seen }
+  seen = Size.of(edges - @sample.held_count) else panic("a held edge has been accepted")
   budget = Budget.of(@budget - @sample.held_count) else panic("the allowance leaves two slots")
   (seen, budget)
 }
@@ -385,7 +444,8 @@ pub fn Estimator.held_degree(self, node: Node) -> Size {
 
 // The edges that are in the sample now, held or not, in no particular order.
 pub fn Estimator.sampled_edges(self) -> [Edge<Node>] {
-  claim result == @sample.edges and result.size == min(@edges_seen, @budget)
+  claim result == @sample.edges and result.size <= @budget
+  claim if not @periods.has_late_raise() { result.size == min(@edges_seen, @budget) }
 
   @sample.edges
 }

@@ -1,8 +1,9 @@
 // The counts that are kept for each node on the watch list.
 
-import ./count { Count, Finds, closed_share, has_gained, is_capped_ratio, with_finds }
+import ./count { Count, Finds, closed_share, has_found, has_gained, is_capped_ratio, with_finds }
 import ./finds { closed_in, triangle_through }
 import ./graph { links }
+import ./periods { Periods }
 import ./reservoir { Scales, pairs }
 import ./sample { Sample }
 
@@ -64,24 +65,26 @@ pub fn record_end<Node: Key + Copy + Owned>(
 pub fn record_corners<Node: Key + Copy + Owned>(
   edit watched: Map<Node, NodeStats>,
   sample: Sample<Node>,
+  periods: Periods<Node>,
   a: Node,
   b: Node,
   corners: [Node],
-  scales: Scales,
+  usual: Scales,
 ) {
   proved require corners.all_distinct(corner => corner)
   proved require every corner in corners {
     links(sample.edges, a, corner) and links(sample.edges, b, corner)
   }
 
-  claim has_recorded(watched, old watched, sample, a, b, corners, scales)
+  claim has_recorded(watched, old watched, sample, periods, a, b, corners, usual)
   claim watched.keys() == (old watched).keys()
 
   for at, corner in corners {
-    invariant has_recorded(watched, old watched, sample, a, b, corners[..at], scales)
+    invariant has_recorded(watched, old watched, sample, periods, a, b, corners[..at], usual)
     invariant watched.keys() == (old watched).keys()
 
     if edit watched.get(corner) is some(stats) {
+      scales = periods.triangle_scales(sample, a, b, [corner], usual)
       stats.triangles = with_finds(stats.triangles, triangle_through(sample, a, b, corner), scales)
     }
   }
@@ -92,16 +95,20 @@ pub spec fn has_recorded<Node: Key + Copy + Owned>(
   watched: Map<Node, NodeStats>,
   earlier: Map<Node, NodeStats>,
   sample: Sample<Node>,
+  periods: Periods<Node>,
   a: Node,
   b: Node,
   corners: [Node],
-  scales: Scales,
+  usual: Scales,
 ) -> Bool {
   every node: Node {
     if earlier.get(node) is some(before) and corners.has(node) {
+      closed = closed_in(sample, a, b, node)
       watched.get(node) is some(after)
         and after.degree == before.degree
-        and has_gained(after.triangles, before.triangles, closed_in(sample, a, b, node), scales)
+        and has_found(after.triangles, before.triangles, closed)
+        and (periods.has_late_raise()
+          or has_gained(after.triangles, before.triangles, closed, usual))
     } else {
       identical(watched.get(node), earlier.get(node))
     }

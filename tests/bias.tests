@@ -6,9 +6,18 @@ import ./network { Network, is_close }
 
 // All the ways that a stream can be sampled, which are equally likely. An edge that doesn't fit is
 // tried with evenly spaced random numbers, one for each choice that it has.
-fn every_outcome(network: Network, start: Estimator<Int>) -> List<Estimator<Int>> {
+// Each raise is a number of edges, and the budget to ask for after that many.
+fn every_outcome(
+  network: Network,
+  start: Estimator<Int>,
+  raises: [(Int, Int)] = [],
+) -> List<Estimator<Int>> {
   var outcomes: List<Estimator<Int>> = [start]
-  for (a, b) in network.edges {
+  for sent, (a, b) in network.edges {
+    for (_, budget) in raises.filter(raise => raise.0 == sent) {
+      for edit outcome in outcomes { outcome.raise_budget(budget) }
+    }
+
     draws = choices(outcomes[0], a, b)
     outcomes = outcomes.flat_map(before => List.filled_by(draws, draw => {
       var after = copy before
@@ -23,7 +32,7 @@ fn every_outcome(network: Network, start: Estimator<Int>) -> List<Estimator<Int>
 // A held edge chooses among the ordinary ones in the sample, and the nth ordinary one among n
 // places.
 fn choices(before: Estimator<Int>, a: Int, b: Int) -> Int {
-  if before.edges_seen < before.budget { return 1 }
+  if before.sampled_edges().size < before.budget { return 1 }
   is_held =
     [a, b].any(end => before.watched.get(end) is some(stats) and stats.degree < before.allowance)
   (if is_held { before.budget } else { before.edges_seen + 1 }) - before.edges_held()
@@ -74,6 +83,48 @@ test "a watched node that comes late to a clique is right on average" {
   expect is_close(mean(outcomes, one => one.triangles.estimate()), 10.0)
   expect is_close(mean(outcomes, one => one.wedges.estimate()), 30.0)
   expect is_close(mean(outcomes, one => one.watched[1].triangles.estimate()), 6.0)
+}
+
+fn expect_right_on_average(outcomes: [Estimator<Int>], network: Network) {
+  expect is_close(mean(outcomes, one => one.triangles.estimate()), F64(network.triangles()))
+  expect is_close(mean(outcomes, one => one.wedges.estimate()), F64(network.wedges()))
+  for node in outcomes[0].watched.keys() {
+    estimate = mean(outcomes, one => one.watched[node].triangles.estimate())
+    expect is_close(estimate, F64(network.triangles_at(node)))
+  }
+}
+
+fn shuffled_clique(seed: Int) -> Network {
+  var network = four_and_one(), rng = random.new(seed)
+  network.edges.extend([(4, 2), (3, 4)])
+  rng.shuffle(edit network.edges)
+  network
+}
+
+test "estimates are right on average after edges are lost and the budget is raised" {
+  network = shuffled_clique(each(0..3))
+  (budget, raises): (Int, List<(Int, Int)>) = each(
+    (2, [(5, 3)]),
+    (3, [(7, 5)]),
+    (2, [(5, 3), (6, 4)]),  // Just as the sample is full again.
+    (2, [(5, 3), (7, 4)]),  // After it has been full for a while.
+    (2, [(6, 4), (7, 5)]),  // While it still has room.
+    (2, [(6, 3), (6, 4)]),
+    (2, [(2, 3), (6, 4)]),
+    (2, [(5, 3), (6, 4), (8, 5), (9, 6)]),
+  )
+
+  start = Estimator<Int>.new(budget, network.all_nodes())
+  expect_right_on_average(every_outcome(network, start, raises), network)
+}
+
+test "they are with an allowance too, whether edges are held before the raise or after it" {
+  edges = [(2, 3), (2, 4), (3, 4), (2, 5), (3, 5), (4, 5), (0, 2), (0, 3), (0, 4)]
+  var network = Network { nodes: 6, edges }
+  network.edges.insert(each(0, 7, 8), (1, 2))
+  network.edges.extend([(1, 3), (1, 4)])
+  start = Estimator<Int>.with_allowance(budget: 4, watch_list: [1], allowance: each(1, 2))
+  expect_right_on_average(every_outcome(network, start, [(7, 5), (9, 6)]), network)
 }
 
 test "a tenth of a large network gives estimates within a few percent" {

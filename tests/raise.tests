@@ -107,3 +107,60 @@ test "the budget can be raised to the largest number" {
   expect estimator.triangles.estimate() == 1.0 and estimator.wedges.estimate() == 5.0
   expect estimator.clustering() == 0.6 and estimator.is_exact()
 }
+
+// Two of these six edges are kept, so each had one chance in 3, and the pair had one in 15.
+fn after_losses() -> Estimator<Int> {
+  var estimator = Estimator<Int>.new(budget: 2, watch_list: [1])
+  send(edit estimator, [(1, 2), (1, 3), (10, 11), (12, 13), (14, 15), (16, 17)])
+  estimator
+}
+
+test "after edges are lost, a raise keeps the next ones until the sample is full" {
+  var estimator = after_losses()
+  estimator.raise_budget(4)
+  expect estimator.budget == 4 and not estimator.is_exact()
+  expect_same_contents(estimator, after_losses())
+
+  send(edit estimator, [(4, 5), (6, 7)])
+  expect sampled(estimator) == Set.of([(1, 2), (1, 3), (4, 5), (6, 7)])
+
+  // The ninth edge has four chances in nine.
+  (draw, last) = each((0.44, (8, 9)), (0.45, (6, 7)))
+  estimator.add(8, 9, draw)
+  expect sampled(estimator) == Set.of([(1, 2), (1, 3), (4, 5), last])
+}
+
+test "a side is scaled by the chance that it had, whether it came before the raise or after" {
+  (edges, scale): (List<(Int, Int)>, F64) = each(
+    ([(2, 3)], 15.0),
+    ([(1, 4), (2, 4)], 3.0),
+    ([(1, 4), (5, 1), (4, 5)], 1.0),
+    ([(1, 4), (5, 1), (8, 9), (4, 5)], 9.0 / 7.0),  // 8-9 had two chances in nine to evict a side.
+  )
+
+  var estimator = after_losses()
+  estimator.raise_budget(4)
+  send(edit estimator, edges)
+  expect estimator.triangles.found == 1 and is_close(estimator.triangles.estimate(), scale)
+  expect is_close(estimator.watched[1].triangles.estimate(), scale)
+}
+
+test "once an edge is lost, a budget that would promise exact counts is refused" {
+  var estimator = after_losses()
+  expect estimator.raise_budget(each(5, 6, 7, Int.max_value())) fails :ahead_of_stream
+  expect estimator.budget == 2
+  expect_same_contents(estimator, after_losses())
+}
+
+test "that starts with the first lost edge, and ends when the stream has passed the new budget" {
+  var estimator = Estimator<Int>.new(budget: 2)
+  send(edit estimator, [(1, 2), (3, 4)])
+  for node in 5..7 {
+    estimator.add(node, -node, each(0.0, drop_new))
+    expect estimator.raise_budget(3) fails :ahead_of_stream
+    expect estimator.raise_budget(2) succeeds
+  }
+
+  send(edit estimator, [(7, 8)])
+  expect estimator.raise_budget(3) succeeds
+}
