@@ -1,7 +1,7 @@
 // Compares the package with a slow model after every edge of a stream.
 
 import random
-import triangles { Estimator }
+import triangles { BadBudget, Estimator }
 import ./network { Network, is_close }
 
 const nodes = 7
@@ -14,6 +14,9 @@ type Node = Int where 0 <= it < nodes
 type SmallBudget = Int where 2 <= it <= 22
 data Arrival { a: Node, b: Node, random_byte: u8 }
 
+// How much to add to the budget, just before each arrival.
+type Raise = Int where -1 <= it <= 4
+
 type Model {
   budget: Int,
   allowance: Int,
@@ -22,6 +25,11 @@ type Model {
   ordinary: List<(Int, Int)> = [],
   ordinary_seen: Int = 0,
   has_repeat: Bool = false,
+  has_late_raise: Bool = false,
+
+  // For each two ordinary edges in the sample, the chance that both would be. That of one edge
+  // alone is under the edge paired with itself.
+  chances: Map<((Int, Int), (Int, Int)), F64> = Map(),
   triangles: F64 = 0.0,
   wedges: F64 = 0.0,
   triangles_at: [F64; nodes] = [0.0; nodes],
@@ -35,13 +43,33 @@ fn touching(edges: [(Int, Int)], node: Int) -> Int {
 
 // One over the chance that these edges were all kept.
 fn Model.scale(self, sides: [(Int, Int)]) -> F64 {
-  held = Network { nodes, edges: @held }
+  ordinary = @ordinary.filter(((a, b)) => sides.has((a, b)) or sides.has((b, a)))
+  if ordinary.is_empty() { return 1.0 }
+  if @has_late_raise {
+    return 1.0 / @chances[(ordinary[0], ordinary[ordinary.size - 1])]
+  }
+
   n = F64(@ordinary_seen)
   s = F64(@ordinary.size)
-  match sides.count(((a, b)) => not held.has(a, b)) {
-    0 => 1.0
-    1 => n / s
-    else => n * (n - 1.0) / (s * (s - 1.0))
+  if ordinary.size == 1 { n / s } else { n * (n - 1.0) / (s * (s - 1.0)) }
+}
+
+// An arrival has that chance of evicting each ordinary edge, and never evicts two.
+fn Model.risk_eviction(edit self, risk: F64) {
+  for (x, y), edit chance in @chances {
+    chance *= 1.0 - if x == y { risk } else { 2.0 * risk }
+  }
+}
+
+// An ordinary edge has a chance of being kept, which includes the risk that it evicts any given
+// one.
+fn Model.note_chances(edit self, edge: (Int, Int), of_keeping: F64, risk: F64) {
+  with_others = @ordinary.map(other => (other, @chances[(other, other)] * (of_keeping - risk)))
+  @risk_eviction(risk)
+  @chances[(edge, edge)] = of_keeping
+  for (other, chance) in with_others {
+    @chances[(edge, other)] = chance
+    @chances[(other, edge)] = chance
   }
 }
 
@@ -67,6 +95,7 @@ fn Model.add(edit self, a: Int, b: Int, random_byte: u8) {
 
     // The package moves the first ordinary edge to the evicted one's place, or else to the end.
     if is_full {
+      @risk_eviction(1.0 / F64(@ordinary.size))
       @ordinary.swap(0, Int(random_byte) * @ordinary.size / 256)
       @ordinary.remove(0)
     } else if not @ordinary.is_empty() {
@@ -76,9 +105,12 @@ fn Model.add(edit self, a: Int, b: Int, random_byte: u8) {
     @ordinary_seen += 1
     place = Int(random_byte) * @ordinary_seen / 256
     if not is_full {
+      @note_chances((a, b), of_keeping: 1.0, risk: 0.0)
       @ordinary.push((a, b))
-    } else if place < @ordinary.size {
-      @ordinary[place] = (a, b)
+    } else {
+      risk = 1.0 / F64(@ordinary_seen)
+      @note_chances((a, b), of_keeping: F64(@ordinary.size) * risk, risk)
+      if place < @ordinary.size { @ordinary[place] = (a, b) }
     }
   }
 
@@ -86,16 +118,39 @@ fn Model.add(edit self, a: Int, b: Int, random_byte: u8) {
   @whole.edges.push((a, b))
 }
 
-// Tries every allowance that the budget permits.
-fn compare(budget: SmallBudget, arrivals: [Arrival]) {
-  for allowance in 0..=(budget - 2) / watch_list.size { compare_with(allowance, budget, arrivals) }
+fn Model.raise_budget(edit self, budget: Int) -> BadBudget? {
+  is_late = budget > @budget and @kept().edges.size < @whole.edges.size
+  if budget < @budget { return :lower }
+  if is_late and @whole.edges.size <= budget + 1 { return :ahead_of_stream }
+  if is_late { @has_late_raise = true }
+  @budget = budget
+  none
 }
 
-fn compare_with(allowance: Int, budget: SmallBudget, arrivals: [Arrival]) {
+fn try_raise<Name: Key + Copy + Owned>(edit estimator: Estimator<Name>, budget: Int) -> BadBudget? {
+  estimator.raise_budget(budget) catch refusal { return refusal }
+  none
+}
+
+// Tries every allowance that the budget permits.
+fn compare(budget: SmallBudget, arrivals: [Arrival], raises: [Raise] = []) {
+  for allowance in 0..=(budget - 2) / watch_list.size {
+    compare_with(allowance, budget, arrivals, raises)
+  }
+}
+
+fn compare_with(allowance: Int, budget: SmallBudget, arrivals: [Arrival], raises: [Raise]) {
   var estimator = Estimator<Int>.with_allowance(budget, watch_list, allowance)
   var named = Estimator<Text>.with_allowance(budget, watch_list.map(node => names[node]), allowance)
   var model = Model { budget, allowance }
-  for Arrival { a, b, random_byte } in arrivals {
+  for at, Arrival { a, b, random_byte } in arrivals {
+    if raises.get(at) is some(more) {
+      asked = model.budget + more
+      refusal = model.raise_budget(asked)
+      expect try_raise(edit estimator, asked) == refusal and try_raise(edit named, asked) == refusal
+      expect_same(estimator, model)
+    }
+
     draw = F64(random_byte) / 256.0
     if a == b {
       expect estimator.add(a, b, draw) fails :self_loop
@@ -112,12 +167,13 @@ fn compare_with(allowance: Int, budget: SmallBudget, arrivals: [Arrival]) {
     expect_same(estimator, model)
     expect_same_by_name(named, estimator)
     if not model.has_repeat { expect_no_more_found(estimator, model.whole) }
-    expect estimator.is_exact() == (model.whole.edges.size <= budget + 1)
+    expect estimator.is_exact() == (model.whole.edges.size <= model.budget + 1)
     if estimator.is_exact() { expect_exact(estimator, model.whole) }
   }
 }
 
 fn expect_same(estimator: Estimator<Int>, model: Model) {
+  expect estimator.budget == model.budget and estimator.allowance == model.allowance
   expect estimator.edges_seen == model.whole.edges.size
   expect estimator.sampled_edges().map(edge => (edge.a, edge.b)) == model.kept().edges
   expect estimator.edges_held() == model.held.size
@@ -174,15 +230,36 @@ test "it agrees with the model" (budget: SmallBudget, arrivals: List<Arrival>) {
   compare(budget, arrivals)
 }
 
+test "it agrees when the budget is raised" (budget: SmallBudget, steps: List<(Raise, Arrival)>) {
+  compare(budget, steps.map(step => step.1), steps.map(step => step.0))
+}
+
 // Generated lists are seldom long enough to fill in a network.
-test "it agrees with the model on dense networks" {
-  budget = each(2..=22)
-  var rng = random.new(budget)
-  arrivals = List.filled_by(80, _ => Arrival {
+fn dense_arrivals(edit rng: random.Rng) -> List<Arrival> {
+  List.filled_by(80, _ => Arrival {
     a: rng.below(nodes),
     b: rng.below(nodes),
     random_byte: u8(rng.below(256)),
   })
+}
 
-  compare(budget, arrivals)
+test "it agrees with the model on dense networks" {
+  budget = each(2..=22)
+  var rng = random.new(budget)
+  compare(budget, dense_arrivals(edit rng))
+}
+
+test "it agrees on dense networks whose budgets are raised after edges are lost" {
+  budget = each(2..=12)
+  var rng = random.new(each(0..6))
+  var raises = List.filled(80, Raise(0))
+  for _ in 0..8 { raises[budget + rng.below(50)] = 1 + rng.below(3) }
+
+  // An allowance may only be used up after a raise, if the watched nodes come late.
+  var arrivals = dense_arrivals(edit rng)
+  if each(false, true) {
+    arrivals.sort_by(arrival => arrival.a == 0 or arrival.b == 0)
+  }
+
+  compare(budget, arrivals, raises)
 }
