@@ -64,3 +64,33 @@ test "nor does one whose watched node outgrows its allowance" {
 
   expect edges_held == budget - 2
 }
+
+test "nor does one whose budget is raised a thousand times, long after edges were first lost" {
+  sample_size = tasks.isolated(limits, () => {
+    var estimator = Estimator<Int>.new(budget / 2)
+    for node in 0..200_000 {
+      if node >= 10_000 and node % 100 == 0 {
+        estimator.raise_budget(min(node / 100 + 901, budget))
+      }
+
+      add_at(edit estimator, node % estimator.budget, node, -1 - node)
+    }
+
+    estimator.sampled_edges().size
+  })
+
+  expect sample_size == budget
+}
+
+test "room that a raise adds takes no memory until it's used" {
+  (edges, raised) = each((2, Int.max_value()), (500_002, 500_000))
+  sample_size = tasks.isolated(limits, () => {
+    var estimator = Estimator<Int>.new(2)
+    for leaf in 1..=edges { estimator.add(0, leaf, 0.5) }
+    estimator.raise_budget(raised)
+    estimator.add(1, 2, 0.5)
+    estimator.sampled_edges().size
+  })
+
+  expect sample_size == 3
+}
