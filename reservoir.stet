@@ -55,7 +55,7 @@ pub fn choose_held_slot(seen: Size, budget: Budget, draw: Draw) -> Size {
   (draw * F64(budget)).to_int(low: 0, high: budget - 1) else panic("a draw is less than 1")
 }
 
-pub fn scales_after(seen: Int, budget: Budget) -> Scales {
+pub inline fn scales_after(seen: Int, budget: Budget) -> Scales {
   claim if seen <= budget {
     result.one_edge == 1.0 and result.two_edges == 1.0
   } else {

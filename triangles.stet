@@ -309,7 +309,9 @@ pub fn Estimator.add(edit self, a: Node, b: Node, random: F64) fails Refusal {
   @triangles = with_finds(@triangles, closed, scales)
   record_end(edit @watched, a, closed, scales)
   record_end(edit @watched, b, closed, scales)
-  record_corners(edit @watched, @sample, @periods, a, b, corners, usual)
+  if corners.size > 0 {
+    record_corners(edit @watched, @sample, @periods, a, b, corners, usual)
+  }
 
   // Leaving the other nodes alone is the same as adding no triangles to them.
   prove every same: Count { has_gained(same, same, Finds {}, scales) }
