@@ -118,7 +118,7 @@ fn together(x: Period, y: Period) -> F64 {
 }
 
 fn Tally.add(edit self, more: Int, likelihood: F64) {
-  @count += more
+  @count = @count.checked_add(more) else panic("a tally is no larger than the sample")
   @weight += F64(more) / likelihood
 }
 

@@ -88,6 +88,8 @@ pub type Estimator<Node: Key + Copy + Owned> {
   pub readonly watched: Map<Node, NodeStats>,
 
   sample: Sample<Node>,
+
+  // What the scales need after a late raise, which is one that comes after an edge has been lost.
   periods: Periods<Node>,
 
   // Every edge that has been accepted. It's only for the claims, and takes no memory.
@@ -347,6 +349,7 @@ pub fn Estimator.add(edit self, a: Node, b: Node, random: F64) fails Refusal {
   @edges_seen += 1
   @stream = proof_only(@stream + [Edge { a, b }])
 
+  // The next edges will have to compete again, so they won't have the same chance as these.
   took_last_slot = ordinary_seen == ordinary_budget - 1
   if took_last_slot and @periods.has_late_raise() {
     @periods.begin(@edges_seen, usual, @usual_scales())
