@@ -27,6 +27,7 @@ A node can be an Int, a Text or another key of a Map.
 | `new(budget, watch_list)` | An estimator that keeps at most `budget` edges. That has to be at least 2, which `Budget.of(n)` checks. The watch list is optional. |
 | `with_allowance(budget, watch_list, allowance)` | The same, but it holds each watched node's first `allowance` edges. It fails with `:negative`, or with `:too_large` if the allowance times the number of distinct watched nodes is more than `budget - 2`. |
 | `add(a, b, random)` | Takes an edge, and a fresh uniform number with `0 <= random < 1`. It fails with `:self_loop`, `:bad_random` or `:repeated_edge`, and then nothing has changed. |
+| `raise_budget(budget)` | Lets the sample grow to a new budget. It fails with `:lower`, or with `:ahead_of_stream` as [described below](#raising-the-budget), and then nothing has changed. |
 | `triangles`, `wedges` | Counts for the whole network. A wedge is a pair of neighbors of one node. |
 | `clustering()` | The share of wedges whose two neighbors are linked, or none if no wedge has been found. |
 | `watched` | A Map from each watched node to its `degree`, `triangles` and `clustering()`. That ratio is none for a degree under 2. |
@@ -82,6 +83,42 @@ These errors are for a made-up social network of 300,000 edges in a random order
 
 **A watched node's count is still an estimate, even when all its edges are held.** A triangle's third side joins two of the node's neighbors, and is usually ordinary. Unless it comes last, the triangle is only found if that side was kept. That's the 58% that remains above, where every edge of the typical nodes is held. A larger budget lowers it.
 
+## Raising the budget
+You can raise a budget as often as you like, say to give one stream the share of another that has ended. The raise changes no count, degree or sampled edge, and leaves the watch list and the allowance alone. The next edges are all kept until the sample is full again, and room that isn't used yet takes no memory. Asking for the present budget does nothing.
+
+```stet
+import graphs/triangles { Estimator }
+import random
+
+fn main() {
+  var rng = random.new(42)
+  var network = Estimator<Int>.new(budget: 100)
+  for node in 1..=1000 { network.add(node, -node, rng.float()) }
+
+  network.raise_budget(200) catch refusal { Console.print("refused: {refusal}") }
+  for (a, b) in [(1, 2), (2, 3), (3, 1)] { network.add(a, b, rng.float()) }
+
+  Console.print("sampled: {network.sampled_edges().size} of {network.budget}")  // 103 of 200
+  Console.print("triangles: {network.triangles.estimate().to_fixed(1)}")  // 1.0
+
+  // This prints "refused: the budget can't be lowered".
+  network.raise_budget(150) catch refusal { Console.print("refused: {refusal}") }
+}
+```
+
+Until an edge has been dropped or evicted, a raise is just like having started with the new budget. After that it's a *late* raise. The counts stay right on average, since each find is scaled by the chances that its own sides had, but the lost edges don't come back.
+
+**A late raise can be at most `edges_seen - 2`.** A larger one fails with `:ahead_of_stream`, since counts are promised to be exact for the first `budget + 1` edges, and they no longer can be. So a budget of 100,000 can be doubled up to edge 100,000, or from edge 200,002 on. In between, ask for less or try again later.
+
+**Raise as early as you can.** These errors are for a ring of 2 million edges, as the root mean square of 200 runs. To repeat the second row, build bench/raise.stet and give it `2000000 20000 40000 1 200`.
+
+| Budget | Error in the triangles |
+|-|-:|
+| 20,000 throughout | 1.6% |
+| 20,000, and 40,000 from halfway | 1.3% |
+| 20,000, and 200,000 from halfway | 0.9% |
+| 40,000 throughout | 0.8% |
+
 ## The demo
 demo/main.stet reads an edge list, and watches the nodes that you name. They share a quarter of its budget of 100,000 as their allowance. A line whose first word starts with # is a comment, so take the # off names such as hashtags.
 
@@ -100,16 +137,19 @@ Memory depends on the budget and the watch list, and not on the stream's length.
 
 Those have no allowance. A held edge is indexed twice, so it takes up to twice the memory. With half of the larger budget held, the ring took 356 MB and about a tenth longer.
 
+An edge that's kept after a late raise takes more memory too, since the estimator has to know when it came. With a budget of 500,000 that was doubled in 1, 50 or 100 raises, the ring took 345 to 368 MB, or up to a third more than starting with 1,000,000, and no longer.
+
 ## What's proved
-These are proved for Int, Text and `(Int, Text)` nodes, with any edges, any random numbers and any allowance, however long the stream.
+These are proved for Int, Text and `(Int, Text)` nodes, with any edges, any random numbers, any allowance and any raises, however long the stream.
 - An allowance is refused exactly when it's negative, or when it times the number of distinct watched nodes is more than the budget less 2. The watch list keeps its order.
 - A watched node's first edges, up to the allowance, are always in the sample. An edge is held exactly when one of its ends is watched and has a degree under the allowance, and then it never leaves. `edges_held()` and `held_degree()` count just those edges.
 - While `is_exact()`, the counts of triangles and wedges are exact, and so are each watched node's triangles: `found` is the true number, and `missed` is 0. A watched node's degree is always the number of accepted edges that touch it.
 - After that, `found` is never more than the true number, so long as no edge is repeated. If nothing was found, the estimate is 0, so a network without triangles is never said to have any.
 - An edge is refused exactly when it's a self-loop, has a bad random number or is already in the sample, and the refusal names the first of those that applies. A refusal changes nothing.
-- The sample has every edge until it reaches its budget, and exactly that many afterward, of which at least two are ordinary. With s ordinary edges in it, the nth ordinary edge then evicts the one at place floor(random × n), or is dropped if there's no such place. A held edge evicts the one at place floor(random × s). No other edge leaves.
+- A raise is refused exactly when the new budget is lower, or when it's higher, an edge has been lost and it's more than `edges_seen - 2`. A refusal changes nothing, and nor does asking for the present budget. Any other raise sets the budget, and changes no count, degree, sampled or held edge, watched node or allowance.
+- The sample never has more edges than the budget that was last set. It keeps every edge that arrives while it has room. When it's full, at least two of its edges are ordinary. With s ordinary edges in it, the nth ordinary edge then evicts the one at place floor(random × n), or is dropped if there's no such place. A held edge evicts the one at place floor(random × s). No other edge leaves.
 - Each edge adds to `found` just the triangles and wedges that it makes with the sample as it was on arrival, whatever is then dropped or evicted. The same goes for a watched node's triangles.
-- Each of those adds its scale, less 1, to `missed`. The scale is 1 while all the earlier edges are in the sample, or if none of its earlier sides is ordinary. Otherwise, with n earlier ordinary edges of which s are in the sample, it's n / s for one ordinary side and n(n − 1) / (s(s − 1)) for two, to one part in 10^14.
+- Unless there has been a late raise, each of those adds its scale, less 1, to `missed`. The scale is 1 while all the earlier edges are in the sample, or if none of its earlier sides is ordinary. Otherwise, with n earlier ordinary edges of which s are in the sample, it's n / s for one ordinary side and n(n − 1) / (s(s − 1)) for two, to one part in 10^14.
 - A count's estimate is `found` plus `missed`, and never goes down, even by rounding.
 - The overall clustering ratio is three times the estimate of triangles over that of wedges, and a node's is its estimate of triangles over its pairs of neighbors. Each is capped at 1, is never negative, and is none exactly when it would divide by 0.
 
@@ -117,9 +157,10 @@ The proofs stop at other types of node, which run the same code but aren't cover
 
 ## What's only tested or checked
 - That those places and scales make the estimates right on average. With and without an allowance, tests compare each step with a slow model, for Int and Text nodes, and average the estimates over every possible sample of a small network. Without one, they check the error on streams of up to 100 million edges. Nothing checks that your random numbers are fair.
-- That memory doesn't grow with the stream. Tests run hubs that fade, and long streams of new nodes, under a limit on the heap. How often spare room is trimmed is proved, but that this frees it is only tested.
+- The scales after a late raise. Tests compare them with a model that follows the chance of each pair of edges, average the estimates over every possible sample of small networks, with and without an allowance, and check the error on 20 million edges with 1,000 raises.
+- That memory doesn't grow with the stream, or with room that isn't used. Tests run hubs that fade, long streams of new nodes and many raises under a limit on the heap. How often spare room is trimmed is proved, but that this frees it is only tested.
 - That a program which imports the package passes `stet release`. A script tries the examples above, and every method with four types of node.
-- That an estimator without an allowance gives the same answers, to the last bit, as it did before there were allowances.
+- That an estimator without an allowance gives the same answers, to the last bit, as it did before there were allowances or raises.
 - The demo.
 - The times, sizes and errors in the tables were measured by hand.
-- It would panic after 2^56 edges, or if a count reached 2^63. Both are checked at run time, and no count can get there while the number of edges times the budget is less than 2^63.
+- It would panic after 2^56 edges, or if a count reached 2^63. Both are checked at run time, and no count can get there while the number of edges times the budget is less than 2^63. After a late raise, it's also checked at run time that each scale is finite, and that no node's count of sampled edges overflows. Only a bug could fail those.

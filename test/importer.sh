@@ -22,6 +22,9 @@ run_example 1
 printf 'triangles: 1\nclustering: 0.6\ntriangles at 3: 1\n' | diff - printed.txt
 run_example 2
 printf 'held at 1: 2\ntriangles at 1: 1\n' | diff - printed.txt
+run_example 3
+printf '%s\n' 'sampled: 103 of 200' 'triangles: 1.0' "refused: the budget can't be lowered" |
+  diff - printed.txt
 
 # Every method, with proved.stet's types of node and with one that only the importer knows.
 sed 's|^import \./triangles|import graphs/triangles|' "$package/proved.stet" > src/main.stet
