@@ -159,7 +159,7 @@ The proofs stop at other types of node, which run the same code but aren't cover
 - That those places and scales make the estimates right on average. With and without an allowance, tests compare each step with a slow model, for Int and Text nodes, and average the estimates over every possible sample of a small network. Without one, they check the error on streams of up to 100 million edges. Nothing checks that your random numbers are fair.
 - The scales after a late raise. Tests compare them with a model that follows the chance of each pair of edges, average the estimates over every possible sample of small networks, with and without an allowance, and check the error on 20 million edges with 1,000 raises.
 - That memory doesn't grow with the stream, or with room that isn't used. Tests run hubs that fade, long streams of new nodes and many raises under a limit on the heap. How often spare room is trimmed is proved, but that this frees it is only tested.
-- That a program which imports the package passes `stet release`. A script tries the examples above, and every method with four types of node.
+- That a program which imports the package passes `stet release`. test/readme.sh tries the examples above. slow/importer.sh, which has to be run by hand, tries every method with four types of node.
 - That an estimator without an allowance gives the same answers, to the last bit, as it did before there were allowances or raises.
 - The demo.
 - The times, sizes and errors in the tables were measured by hand.

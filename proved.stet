@@ -23,7 +23,7 @@ pub fn with_tuple_nodes(
   use_every_method<(Int, Text)>(budget, allowance, a, b, random)
 }
 
-// test/importer.sh also calls this from another project, so add each new method here.
+// slow/importer.sh also calls this from another project, so add each new method here.
 fn use_every_method<Node: Key + Copy + Owned>(
   budget: Budget,
   allowance: Int,
