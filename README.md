@@ -140,20 +140,36 @@ Those have no allowance. A held edge is indexed twice, so it takes up to twice t
 An edge that's kept after a late raise takes more memory too, since the estimator has to know when it came. With a budget of 500,000 that was doubled in 1, 50 or 100 raises, the ring took 345 to 368 MB, or up to a third more than starting with 1,000,000, and no longer.
 
 ## What's proved
-These are proved for Int, Text and `(Int, Text)` nodes, with any edges, any random numbers, any allowance and any raises, however long the stream.
-- An allowance is refused exactly when it's negative, or when it times the number of distinct watched nodes is more than the budget less 2. The watch list keeps its order.
-- A watched node's first edges, up to the allowance, are always in the sample. An edge is held exactly when one of its ends is watched and has a degree under the allowance, and then it never leaves. `edges_held()` and `held_degree()` count just those edges.
-- While `is_exact()`, the counts of triangles and wedges are exact, and so are each watched node's triangles: `found` is the true number, and `missed` is 0. A watched node's degree is always the number of accepted edges that touch it.
+These are proved for Int, Text and `(Int, Text)` nodes, with any edges, any random numbers, any allowance and any raises, however long the stream. Once `is_exact()` is false, no proof says that an estimate is near the truth, or right on average. That's [only tested](#whats-only-tested-or-checked).
+
+**Counts**
+- For the first `budget + 1` edges, while `is_exact()`, the counts of triangles and wedges are exact, and so are each watched node's triangles: `found` is the true number, and `missed` is 0.
 - After that, `found` is never more than the true number, so long as no edge is repeated. If nothing was found, the estimate is 0, so a network without triangles is never said to have any.
-- An edge is refused exactly when it's a self-loop, has a bad random number or is already in the sample, and the refusal names the first of those that applies. A refusal changes nothing.
-- A raise is refused exactly when the new budget is lower, or when it's higher, an edge has been lost and it's more than `edges_seen - 2`. A refusal changes nothing, and nor does asking for the present budget. Any other raise sets the budget, and changes no count, degree, sampled or held edge, watched node or allowance.
-- The sample never has more edges than the budget that was last set. It keeps every edge that arrives while it has room. When it's full, at least two of its edges are ordinary. With s ordinary edges in it, the nth ordinary edge then evicts the one at place floor(random × n), or is dropped if there's no such place. A held edge evicts the one at place floor(random × s). No other edge leaves.
+- A watched node's degree is always the number of accepted edges that touch it.
 - Each edge adds to `found` just the triangles and wedges that it makes with the sample as it was on arrival, whatever is then dropped or evicted. The same goes for a watched node's triangles.
-- Unless there has been a late raise, each of those adds its scale, less 1, to `missed`. The scale is 1 while all the earlier edges are in the sample, or if none of its earlier sides is ordinary. Otherwise, with n earlier ordinary edges of which s are in the sample, it's n / s for one ordinary side and n(n − 1) / (s(s − 1)) for two, to one part in 10^14.
 - A count's estimate is `found` plus `missed`, and never goes down, even by rounding.
 - The overall clustering ratio is three times the estimate of triangles over that of wedges, and a node's is its estimate of triangles over its pairs of neighbors. Each is capped at 1, is never negative, and is none exactly when it would divide by 0.
 
-The proofs stop at other types of node, which run the same code but aren't covered here, and they set no bound on the rounding that builds up as floats are added to `missed`.
+**The sample**
+- The sample never has more edges than the budget that was last set. It keeps every accepted edge that arrives while it has room.
+- A watched node's first edges, up to the allowance, are always in the sample. An edge is held exactly when it arrives while one of its ends is watched and has a degree under the allowance. It then never leaves. `edges_held()` and `held_degree()` count just those edges.
+- A full sample has at least two ordinary edges. Say that it has s, in places numbered from 0. The stream's nth ordinary edge evicts the one at place floor(random × n), or is dropped if there's no such place. A held edge evicts the one at place floor(random × s). No other edge leaves.
+- A raise that's accepted sets the budget, and changes no count, degree, sampled or held edge, watched node or allowance. Asking for the present budget changes nothing.
+
+**Scales**
+
+Each triangle or wedge that's found stands for some number of them in the whole stream, called its *scale*. It adds 1 to `found`, and the rest to `missed`. These scales are proved, to one part in 10^14, but only until the first [late raise](#raising-the-budget).
+- The scale is 1 until an edge has been lost, and whenever the find uses only held edges of the sample.
+- Otherwise, say that n ordinary edges came earlier, and s of them are in the sample. The scale is n / s if the find uses one of those, and n(n − 1) / (s(s − 1)) if it uses two.
+
+**What's accepted**
+- An edge is refused exactly when it's a self-loop, has a bad random number or is already in the sample. The refusal names the first of those that applies.
+- A raise is refused in just two cases. One is a lower budget. The other, once an edge has been lost, is a higher budget that's more than `edges_seen - 2`.
+- A refused edge or raise changes nothing.
+- An allowance is refused exactly when it's negative, or when it times the number of distinct watched nodes is more than the budget less 2.
+- `watched` has each node of the watch list once, in the list's order.
+
+Other types of node run the same code, but the proofs don't cover them. Nor do they limit the rounding that builds up as floats are added to `missed`.
 
 ## What's only tested or checked
 - That those places and scales make the estimates right on average. With and without an allowance, tests compare each step with a slow model, for Int and Text nodes, and average the estimates over every possible sample of a small network. Without one, they check the error on streams of up to 100 million edges. Nothing checks that your random numbers are fair.
