@@ -1,8 +1,5 @@
 # Notes
 
-## Open questions about the spec
-- **May a raise be accepted even though it breaks rule 1?** The ticket only refuses a lower budget, and its cases all raise before any edge has been lost (dropped or evicted). A lost edge can't be brought back. So after a loss, a new budget of `edges_seen - 1` or more would promise exact counts that can't be given. Rule 1 outranks the ticket, so just those raises are refused, as `:ahead_of_stream`. For example, a budget of 100,000 can be raised to 200,000 up to edge 100,000, and from edge 200,002 on, but not in between. If rule 1 may end at the first loss, that refusal can go, and `is_exact()` has to remember the loss. The estimates would still be right on average.
-
 ## Rules that must always hold
 1. With any allowance, all my counts are exact for the first budget + 1 edges.
 2. A self-loop is refused, and a refused edge changes nothing, so it uses up no allowance.
@@ -31,7 +28,7 @@
 - Once the sample is full, with s ordinary edges in it, a held edge evicts the one at place floor(random × s). The nth ordinary edge evicts the one at place floor(random × n) if that's under s, and is dropped otherwise.
 - A triangle or wedge that's found is scaled by one over the chance that its earlier sides were all kept. With n earlier ordinary edges, of which s are in the sample, that's 1 if no earlier side is ordinary, n / s if one is, and n(n − 1) / (s(s − 1)) if two are. After a raise that follows a loss, those last two would break rule 6, so the chance depends on when each side arrived.
 - The budget can be raised any number of times, with no random number. Asking for the present budget succeeds and changes nothing, and any lower number is refused.
-- Once an edge has been lost, a raise is refused unless the new budget + 1 is less than the number of edges so far. See the open question.
+- Once an edge has been lost, a raise is refused unless the new budget + 1 is less than the number of edges so far, since it would break rule 1.
 - A raise changes only the budget, and room that isn't used yet takes no memory. Every edge is then kept until the sample is full again. After that the usual places apply, with n counted from the start of the stream.
 - The demo's allowance is a quarter of its budget, divided among its distinct watched nodes and rounded down.
 - The demo skips blank lines, and a line whose first word starts with # is a comment, whatever bytes follow. It logs and skips a refused edge, and exits with 1 at any other line that isn't two names in UTF-8.
