@@ -1,0 +1,54 @@
+// Cases for the watched nodes' mean clustering.
+
+import random
+import triangles { Budget, Estimator }
+import ./network { is_close }
+
+// The package has no mean, so this is how a user gets one.
+pub fn mean_of_ratios(estimator: Estimator<Int>) -> F64? {
+  ratios = estimator.watched.filter_map((_, stats) => stats.clustering())
+  if ratios.is_empty() { none } else { ratios.sum() / F64(ratios.size) }
+}
+
+fn after(edges: [(Int, Int)], budget: Budget, watch_list: [Int]) -> Estimator<Int> {
+  var estimator = Estimator<Int>.new(budget, watch_list)
+  for (a, b) in edges { estimator.add(a, b, 0.99) }
+  estimator
+}
+
+const triangle_with_tail = [(1, 2), (2, 3), (3, 1), (3, 4)]
+
+test "there's no mean until a watched node has two neighbors" {
+  expect mean_of_ratios(after(triangle_with_tail[..2], 10, [1, 3, 4, 9])) is none
+  expect mean_of_ratios(after(triangle_with_tail, 10, [])) is none
+}
+
+test "the mean leaves out nodes with fewer than two neighbors, and counts the others once" {
+  watch_list: List<Int> = each([1, 3, 4, 9], [1, 3, 1, 1])
+  estimator = after(triangle_with_tail, 10, watch_list)
+  expect mean_of_ratios(estimator) is some(mean) and is_close(mean, 2.0 / 3.0)
+}
+
+test "the mean is capped once, and each node's own ratio is still capped" {
+  edges = [(1, 2), (1, 3), (4, 5), (4, 6), (8, 9), (8, 10), (2, 3)]
+  estimator = after(edges, 4, [1, 4, 8])
+  rows = estimator.watched.map((_, stats) => (stats.triangles.estimate(), stats.clustering()))
+  expect rows == [(2.5, some(1.0)), (0.0, some(0.0)), (0.0, some(0.0))]
+  expect mean_of_ratios(estimator) == 5.0 / 6.0
+  expect mean_of_ratios(after(edges, 4, [1, 4])) == 1.0
+}
+
+test "the mean is near the truth on a ring where most nodes have no triangle found" {
+  // Each node is linked to the 5 on either side, so 30 of its 45 pairs of neighbors are linked.
+  nodes = List.filled_by(20_000, node => node)
+  var edges = List<(Int, Int)>(), rng = random.new(each(0..3))
+  for node in nodes {
+    for step in 1..=5 { edges.push((node, (node + step) % nodes.size)) }
+  }
+
+  rng.shuffle(edit edges)
+  var estimator = Estimator<Int>.new(edges.size / 20, nodes)
+  for (a, b) in edges { estimator.add(a, b, rng.float()) }
+  mean = mean_of_ratios(estimator) else panic("every node has ten neighbors")
+  expect (mean - 2.0 / 3.0).abs() < 0.1
+}
