@@ -2,6 +2,7 @@
 
 import random
 import triangles { Estimator }
+import ./mean { mean_of_ratios }
 import ./network { Network, is_close }
 
 // All the ways that a stream can be sampled, which are equally likely. An edge that doesn't fit is
@@ -125,6 +126,33 @@ test "they are with an allowance too, whether edges are held before the raise or
   network.edges.extend([(1, 3), (1, 4)])
   start = Estimator<Int>.with_allowance(budget: 4, watch_list: [1], allowance: each(1, 2))
   expect_right_on_average(every_outcome(network, start, [(7, 5), (9, 6)]), network)
+}
+
+// Eleven of the possible edges among eight nodes, in a random order.
+fn sparse_network(edit rng: random.Rng) -> Network {
+  var network = Network { nodes: 8 }
+  for b in 0..network.nodes {
+    for a in 0..b { network.edges.push((a, b)) }
+  }
+
+  rng.shuffle(edit network.edges)
+  network.edges.truncate(11)
+  network
+}
+
+test "the mean clustering is right on average, unless it can reach its own cap" (seed: Int) {
+  var rng = random.new(seed)
+  network = sparse_network(edit rng)
+  allowance = rng.below(2)
+  watch_list = network.all_nodes().first_items(if allowance == 0 { 8 } else { 5 })
+  raises: List<(Int, Int)> = if rng.below(2) == 0 { [] } else { [(10, 8)] }
+  truth = network.mean_clustering(watch_list) else return
+
+  start = Estimator<Int>.with_allowance(budget: 7, watch_list, allowance)
+  means = every_outcome(network, start, raises)
+    .map(one => mean_of_ratios(one) else panic("degrees don't depend on the sample"))
+  average = means.sum() / F64(means.size)
+  expect is_close(average, truth) or (means.has(1.0) and average < truth)
 }
 
 test "a tenth of a large network gives estimates within a few percent" {

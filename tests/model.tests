@@ -2,6 +2,7 @@
 
 import random
 import triangles { BadBudget, Estimator }
+import ./mean { mean_of_ratios }
 import ./network { Network, is_close }
 
 const nodes = 7
@@ -185,12 +186,16 @@ fn expect_same(estimator: Estimator<Int>, model: Model) {
   expect is_close(estimator.wedges.estimate(), model.wedges)
   expect_share(estimator.clustering(), 3.0 * model.triangles, model.wedges)
   expect estimator.watched.keys() == watch_list
+  var uncapped = List<F64>()
   for node, stats in estimator.watched {
     expect stats.degree == touching(model.whole.edges, node)
     expect is_close(stats.triangles.estimate(), model.triangles_at[node])
     pairs = stats.degree * (stats.degree - 1) / 2
     expect_share(stats.clustering(), model.triangles_at[node], F64(pairs))
+    if pairs > 0 { uncapped.push(model.triangles_at[node] / F64(pairs)) }
   }
+
+  expect_share(mean_of_ratios(estimator), uncapped.sum(), F64(uncapped.size))
 }
 
 fn expect_share(share: F64?, part: F64, whole: F64) {
@@ -219,6 +224,11 @@ fn expect_exact(estimator: Estimator<Int>, whole: Network) {
   for node, stats in estimator.watched {
     expect stats.triangles.estimate() == F64(whole.triangles_at(node))
     expect stats.clustering() == ratio(whole.triangles_at(node), whole.wedges_at(node))
+  }
+
+  match whole.mean_clustering(watch_list) {
+    some(truth) => expect mean_of_ratios(estimator) is some(mean) and is_close(mean, truth)
+    none => expect mean_of_ratios(estimator) is none
   }
 }
 

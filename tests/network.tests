@@ -26,5 +26,12 @@ pub fn Network.wedges(self) -> Int { @all_nodes().sum(node => @wedges_at(node)) 
 
 pub fn Network.triangles(self) -> Int { @all_nodes().sum(node => @triangles_at(node)) / 3 }
 
+// The true mean clustering of those of the chosen nodes that have any pairs of neighbors.
+pub fn Network.mean_clustering(self, chosen: [Int]) -> F64? {
+  centers = chosen.filter(node => @wedges_at(node) > 0)
+  if centers.is_empty() { return none }
+  centers.sum(node => F64(@triangles_at(node)) / F64(@wedges_at(node))) / F64(centers.size)
+}
+
 // Whether two numbers differ only by rounding.
 pub fn is_close(a: F64, b: F64) -> Bool { (a - b).abs() <= 1e-10 * max(a, b) }
