@@ -13,6 +13,7 @@
 10. A watched node's first edges, up to my allowance, are always in the sample, however long the stream is.
 11. A raise of the budget loses nothing that has been counted or sampled.
 12. A refused raise changes nothing.
+13. My watched nodes' mean clustering is between 0 and 1, and is the true mean, up to rounding, while the counts are exact.
 
 ## Other rules
 - A repeat is noticed, and refused, only while its first copy is in the sample. Any other counts as a new edge.

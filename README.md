@@ -31,6 +31,7 @@ A node can be an Int, a Text or another key of a Map.
 | `triangles`, `wedges` | Counts for the whole network. A wedge is a pair of neighbors of one node. |
 | `clustering()` | The share of wedges whose two neighbors are linked, or none if no wedge has been found. |
 | `watched` | A Map from each watched node to its `degree`, `triangles` and `clustering()`. That ratio is none for a degree under 2. |
+| `mean_watched_clustering()` | The mean clustering of the watched nodes whose degree is at least 2, or none if there are none. It averages each one's estimate of triangles over its pairs of neighbors, and caps only that average at 1. |
 | `is_exact()` | Whether the counts are sure to be exact, as they are for the first `budget + 1` edges. |
 | `budget`, `edges_seen`, `sampled_edges()` | The limit, how many edges were accepted, and those that are kept, held or not. |
 | `allowance`, `edges_held()`, `held_degree(node)` | The allowance, how many edges are held, and how many of one node's edges are. |

@@ -36,6 +36,7 @@ fn use_every_method<Node: Key + Copy + Owned>(
   estimator.add(a, b, random)
   estimator.raise_budget(budget)
   _ = estimator.clustering()
+  _ = estimator.mean_watched_clustering()
   _ = estimator.is_exact()
   _ = estimator.edges_held()
   _ = estimator.held_degree(a)

@@ -18,7 +18,10 @@ import ./graph {
 import ./periods { Periods }
 import ./reservoir { Draw, Scales, choose_held_slot, choose_slot, scales_after }
 import ./sample { Sample }
-import ./watch { is_under_allowance, record_corners, record_end, without_repeats }
+import ./watch {
+  counted_in_mean, is_under_allowance, mean_clustering, record_corners, record_end, uncapped_total,
+  without_repeats,
+}
 
 // The most edges that the sample may hold. It's at least 2, since it takes two to find a triangle.
 // To check a number from outside, call `Budget.of(number)`.
@@ -422,6 +425,20 @@ pub fn Estimator.clustering(self) -> F64? {
   }
 
   transitivity(@triangles, @wedges)
+}
+
+// The mean clustering of the watched nodes that have at least two neighbors, or none if none has.
+// Only the mean is capped at 1. An average of the nodes' own ratios can be far too low, since each
+// of those is capped.
+pub fn Estimator.mean_watched_clustering(self) -> F64? {
+  spec nodes = @watched.values()
+  claim (result is none) == every stats in nodes { stats.degree < 2 }
+  claim if result is some(mean) { 0.0 <= mean <= 1.0 }
+  claim if result is some(mean) {
+    is_capped_ratio(mean, uncapped_total(nodes), F64(counted_in_mean(nodes)))
+  }
+
+  mean_clustering(@watched.values())
 }
 
 // Whether every count is sure to be exact. That lasts for one edge more than the budget, since an

@@ -24,7 +24,48 @@ pub fn NodeStats.clustering(self) -> F64? {
   }
 
   if @degree < 2 { return none }
-  closed_share(@triangles.estimate(), F64(@degree) * F64(@degree - 1) / 2.0)
+  closed_share(@triangles.estimate(), @neighbor_pairs())
+}
+
+fn NodeStats.neighbor_pairs(self) -> F64 {
+  require @degree >= 2
+
+  claim result == pairs(@degree)
+  claim result >= 1.0 and result.is_finite()
+
+  F64(@degree) * F64(@degree - 1) / 2.0
+}
+
+// The mean clustering of those nodes that have two neighbors, or none if none has.
+pub fn mean_clustering(nodes: [NodeStats]) -> F64? {
+  claim (result is none) == (counted_in_mean(nodes) == 0)
+  claim if result is some(mean) { 0.0 <= mean <= 1.0 }
+  claim if result is some(mean) {
+    is_capped_ratio(mean, uncapped_total(nodes), F64(counted_in_mean(nodes)))
+  }
+
+  var total = 0.0, counted = 0
+  for at, stats in nodes {
+    invariant total >= 0.0 and total == uncapped_total(nodes[..at])
+    invariant counted == counted_in_mean(nodes[..at])
+
+    if stats.degree < 2 { continue }
+
+    // This mustn't be capped, since the few that are far over 1 make up for the many that are 0.
+    total += stats.triangles.estimate() / stats.neighbor_pairs()
+    counted += 1
+  }
+
+  closed_share(total, F64(counted))
+}
+
+pub spec fn counted_in_mean(nodes: [NodeStats]) -> Int { nodes.count(stats => stats.degree >= 2) }
+
+// The sum of each node's estimate of triangles over its pairs of neighbors, if it has any.
+pub spec fn uncapped_total(nodes: [NodeStats]) -> F64 {
+  last = nodes.last() else return 0.0
+  earlier = uncapped_total(nodes[..nodes.size - 1])
+  if last.degree < 2 { earlier } else { earlier + last.triangles.estimate() / pairs(last.degree) }
 }
 
 // Whether a node is watched, and its next edge is among the first `allowance`.

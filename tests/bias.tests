@@ -2,7 +2,6 @@
 
 import random
 import triangles { Estimator }
-import ./mean { mean_of_ratios }
 import ./network { Network, is_close }
 
 // All the ways that a stream can be sampled, which are equally likely. An edge that doesn't fit is
@@ -150,7 +149,7 @@ test "the mean clustering is right on average, unless it can reach its own cap" 
 
   start = Estimator<Int>.with_allowance(budget: 7, watch_list, allowance)
   means = every_outcome(network, start, raises)
-    .map(one => mean_of_ratios(one) else panic("degrees don't depend on the sample"))
+    .map(one => one.mean_watched_clustering() else panic("degrees don't depend on the sample"))
   average = means.sum() / F64(means.size)
   expect is_close(average, truth) or (means.has(1.0) and average < truth)
 }

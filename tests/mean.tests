@@ -4,12 +4,6 @@ import random
 import triangles { Budget, Estimator }
 import ./network { is_close }
 
-// The package has no mean, so this is how a user gets one.
-pub fn mean_of_ratios(estimator: Estimator<Int>) -> F64? {
-  ratios = estimator.watched.filter_map((_, stats) => stats.clustering())
-  if ratios.is_empty() { none } else { ratios.sum() / F64(ratios.size) }
-}
-
 fn after(edges: [(Int, Int)], budget: Budget, watch_list: [Int]) -> Estimator<Int> {
   var estimator = Estimator<Int>.new(budget, watch_list)
   for (a, b) in edges { estimator.add(a, b, 0.99) }
@@ -19,14 +13,14 @@ fn after(edges: [(Int, Int)], budget: Budget, watch_list: [Int]) -> Estimator<In
 const triangle_with_tail = [(1, 2), (2, 3), (3, 1), (3, 4)]
 
 test "there's no mean until a watched node has two neighbors" {
-  expect mean_of_ratios(after(triangle_with_tail[..2], 10, [1, 3, 4, 9])) is none
-  expect mean_of_ratios(after(triangle_with_tail, 10, [])) is none
+  expect after(triangle_with_tail[..2], 10, [1, 3, 4, 9]).mean_watched_clustering() is none
+  expect after(triangle_with_tail, 10, []).mean_watched_clustering() is none
 }
 
 test "the mean leaves out nodes with fewer than two neighbors, and counts the others once" {
   watch_list: List<Int> = each([1, 3, 4, 9], [1, 3, 1, 1])
   estimator = after(triangle_with_tail, 10, watch_list)
-  expect mean_of_ratios(estimator) is some(mean) and is_close(mean, 2.0 / 3.0)
+  expect estimator.mean_watched_clustering() is some(mean) and is_close(mean, 2.0 / 3.0)
 }
 
 test "the mean is capped once, and each node's own ratio is still capped" {
@@ -34,8 +28,8 @@ test "the mean is capped once, and each node's own ratio is still capped" {
   estimator = after(edges, 4, [1, 4, 8])
   rows = estimator.watched.map((_, stats) => (stats.triangles.estimate(), stats.clustering()))
   expect rows == [(2.5, some(1.0)), (0.0, some(0.0)), (0.0, some(0.0))]
-  expect mean_of_ratios(estimator) == 5.0 / 6.0
-  expect mean_of_ratios(after(edges, 4, [1, 4])) == 1.0
+  expect estimator.mean_watched_clustering() == 5.0 / 6.0
+  expect after(edges, 4, [1, 4]).mean_watched_clustering() == 1.0
 }
 
 test "the mean is near the truth on a ring where most nodes have no triangle found" {
@@ -49,6 +43,6 @@ test "the mean is near the truth on a ring where most nodes have no triangle fou
   rng.shuffle(edit edges)
   var estimator = Estimator<Int>.new(edges.size / 20, nodes)
   for (a, b) in edges { estimator.add(a, b, rng.float()) }
-  mean = mean_of_ratios(estimator) else panic("every node has ten neighbors")
+  mean = estimator.mean_watched_clustering() else panic("every node has ten neighbors")
   expect (mean - 2.0 / 3.0).abs() < 0.1
 }

@@ -2,7 +2,6 @@
 
 import random
 import triangles { BadBudget, Estimator }
-import ./mean { mean_of_ratios }
 import ./network { Network, is_close }
 
 const nodes = 7
@@ -195,7 +194,7 @@ fn expect_same(estimator: Estimator<Int>, model: Model) {
     if pairs > 0 { uncapped.push(model.triangles_at[node] / F64(pairs)) }
   }
 
-  expect_share(mean_of_ratios(estimator), uncapped.sum(), F64(uncapped.size))
+  expect_share(estimator.mean_watched_clustering(), uncapped.sum(), F64(uncapped.size))
 }
 
 fn expect_share(share: F64?, part: F64, whole: F64) {
@@ -227,8 +226,9 @@ fn expect_exact(estimator: Estimator<Int>, whole: Network) {
   }
 
   match whole.mean_clustering(watch_list) {
-    some(truth) => expect mean_of_ratios(estimator) is some(mean) and is_close(mean, truth)
-    none => expect mean_of_ratios(estimator) is none
+    some(truth) =>
+      expect estimator.mean_watched_clustering() is some(mean) and is_close(mean, truth)
+    none => expect estimator.mean_watched_clustering() is none
   }
 }
 
