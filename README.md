@@ -36,9 +36,21 @@ A node can be an Int, a Text or another key of a Map.
 | `budget`, `edges_seen`, `sampled_edges()` | The limit, how many edges were accepted, and those that are kept, held or not. |
 | `allowance`, `edges_held()`, `held_degree(node)` | The allowance, how many edges are held, and how many of one node's edges are. |
 
-A count's `estimate()` is the number that were `found` in the sample, plus an estimate of those that were `missed`. Counts are right on average, but one run can be far off. If few were found, you need a larger budget. Finding many isn't enough if most of the triangles share a few edges, since the estimate then turns on whether those were kept. Ratios can be biased when little was found, since they're capped at 1, and the overall one divides by an estimate.
+A count's `estimate()` is the number that were `found` in the sample, plus an estimate of those that were `missed`. Counts are right on average, but one run can be far off. If few were found, you need a larger budget. Finding many isn't enough if most of the triangles share a few edges, since the estimate then turns on whether those were kept. The overall ratio can be biased when little was found, since it's capped at 1 and divides by an estimate.
 
 **Send each edge once.** A repeat, in either direction, is only noticed while its first copy is in the sample. Otherwise it inflates the counts. If your data lists both directions, send just those with `a < b`.
+
+## Averaging the watched nodes' clustering
+**A node's own ratio runs low on average, so don't average those. Use `mean_watched_clustering()` instead.** In a small sample, many nodes have no triangle found, and a few have more estimated triangles than pairs of neighbors. Those few would make up for the rest, but each node's ratio is capped at 1. More nodes or more runs don't help.
+
+Take a ring of 1,000,000 nodes, each linked to the 5 on either side, so that every node's clustering is 0.667. These are averages of 100 runs in a random order, with a budget of 100,000 and 1,000 evenly spaced watched nodes. To repeat them, build bench/clustering.stet and give it `0 100` or `25 100`.
+
+| Allowance | The nodes' own ratios | `mean_watched_clustering()` | Its error in one run (root mean square) |
+|-:|-:|-:|-:|
+| none | 0.03 | 0.66 | 0.17 |
+| 25 | 0.52 | 0.67 | 0.02 |
+
+The mean is still an estimate. With few watched nodes it can reach its own cap, and then it runs low too. With just one, it's that node's ratio.
 
 ## Choosing an allowance
 A node with few edges soon has none left in the sample, so its count is little better than a guess. An allowance spends part of the budget on the nodes that you watch. An edge is *held* if it arrives while either end is a watched node whose degree is under the allowance. A held edge takes one place in the sample and never leaves, and the *ordinary* edges share the other places. Allowance that isn't used takes no room.
@@ -150,6 +162,7 @@ These are proved for Int, Text and `(Int, Text)` nodes, with any edges, any rand
 - Each edge adds to `found` just the triangles and wedges that it makes with the sample as it was on arrival, whatever is then dropped or evicted. The same goes for a watched node's triangles.
 - A count's estimate is `found` plus `missed`, and never goes down, even by rounding.
 - The overall clustering ratio is three times the estimate of triangles over that of wedges, and a node's is its estimate of triangles over its pairs of neighbors. Each is capped at 1, is never negative, and is none exactly when it would divide by 0.
+- The watched nodes' mean clustering is the average of their uncapped ratios, for those whose degree is at least 2, and only that average is capped. It's between 0 and 1, and is none exactly when there's no such node. So while `is_exact()`, it's worked out from the true counts.
 
 **The sample**
 - The sample never has more edges than the budget that was last set. It keeps every accepted edge that arrives while it has room.
@@ -170,12 +183,13 @@ Each triangle or wedge that's found stands for some number of them in the whole 
 - An allowance is refused exactly when it's negative, or when it times the number of distinct watched nodes is more than the budget less 2.
 - `watched` has each node of the watch list once, in the list's order.
 
-Other types of node run the same code, but the proofs don't cover them. Nor do they limit the rounding that builds up as floats are added to `missed`.
+Other types of node run the same code, but the proofs don't cover them. Nor do they limit the rounding that builds up as floats are added to `missed`, or are added up for the mean.
 
 ## What's only tested or checked
 - That those places and scales make the estimates right on average. With and without an allowance, tests compare each step with a slow model, for Int and Text nodes, and average the estimates over every possible sample of a small network. Without one, they check the error on streams of up to 100 million edges. Nothing checks that your random numbers are fair.
 - The scales after a late raise. Tests compare them with a model that follows the chance of each pair of edges, average the estimates over every possible sample of small networks, with and without an allowance, and check the error on 20 million edges with 1,000 raises.
-- That memory doesn't grow with the stream, or with room that isn't used. Tests run hubs that fade, long streams of new nodes and many raises under a limit on the heap. How often spare room is trimmed is proved, but that this frees it is only tested.
+- That the mean clustering is right on average unless it can reach its cap, and that its rounding is small. Tests average it over every possible sample of small networks, compare it with the true mean while the counts are exact, and check it on the ring of a million nodes.
+ with the stream, or with room that isn't used. Tests run hubs that fade, long streams of new nodes and many raises under a limit on the heap. How often spare room is trimmed is proved, but that this frees it is only tested.
 - That a program which imports the package passes `stet release`. test/readme.sh tries the examples above. slow/importer.sh, which has to be run by hand, tries every method with four types of node.
 - That an estimator without an allowance gives the same answers, to the last bit, as it did before there were allowances or raises.
 - The demo.
