@@ -4,6 +4,7 @@
 import io
 import random
 import triangles { Estimator }
+import ./lines { parse_line }
 
 const budget = 100_000
 
@@ -21,10 +22,8 @@ fn main() -> u8 {
   var input = io.stdin(), line_number = 0
   while input.read_line() is some(line) {
     line_number += 1
-    if line.trim_start().starts_with("#") { continue }
-    text = line.utf8() else return io.report(1, "line {line_number}: it isn't UTF-8")
-    if text.is_blank() { continue }
-    [a, b] = text.words().list() else return io.report(1, "line {line_number}: expected two names")
+    edge = parse_line(line) catch fault { return io.report(1, "line {line_number}: {fault}") }
+    (a, b) = edge else continue
 
     // A refused edge changes nothing, so it's safe to carry on.
     estimator.add(a, b, rng.float()) catch refusal {
