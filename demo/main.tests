@@ -95,3 +95,31 @@ test "it needn't watch anyone" with Env = FakeEnv {}, Stdin = FakeStdin.new("ann
   expect main() == 0
   expect Console.out.utf8_lossy().lines() == ["edges 1, triangles 0, clustering undefined (exact)"]
 }
+
+// How a run ended. Its text is all that it printed, or the one line that it logged.
+type Outcome = printed(Text) | stopped(Text)
+
+fn run(input: [u8]) -> Outcome {
+  with Stdin = FakeStdin.new(input),
+      Console = FakeStdout.new(),
+      Log = FakeLog.new(),
+      Env = FakeEnv {} {
+    code = main()
+    if code == 0 {
+      expect Log.lines.is_empty()
+      return :printed(Console.out.utf8_lossy().trim_suffix("\n"))
+    }
+
+    expect code == 1 and Console.out.is_empty() and Log.lines.size == 1
+    :stopped(Log.lines[0])
+  }
+}
+
+const one_triangle: Outcome = :printed("edges 3, triangles 1, clustering 1.000 (exact)")
+
+test "a comma at either end of a name stops it, and one inside a name doesn't" {
+  reason = "a name can't begin or end with a comma, so separate the names with just a space"
+  expect run("1, 2\n2, 3\n3, 1\n") == :stopped("line 1: {reason}")
+  expect run("1 2\n2 ,3\n") == :stopped("line 2: {reason}")
+  expect run("Smith,J Lee,K\n") == :printed("edges 1, triangles 0, clustering undefined (exact)")
+}
