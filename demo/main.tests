@@ -1,3 +1,4 @@
+import arrays
 import system { FakeEnv, FakeLog, FakeStdin, FakeStdout }
 
 with Console = FakeStdout.new(), Log = FakeLog.new(), Env = FakeEnv { arguments: ["cy", "di"] }
@@ -122,4 +123,27 @@ test "a comma at either end of a name stops it, and one inside a name doesn't" {
   expect run("1, 2\n2, 3\n3, 1\n") == :stopped("line 1: {reason}")
   expect run("1 2\n2 ,3\n") == :stopped("line 2: {reason}")
   expect run("Smith,J Lee,K\n") == :printed("edges 1, triangles 0, clustering undefined (exact)")
+}
+
+fn Outcome.is_stop_at(self, line_number: Int) -> Bool {
+  self is :stopped(logged) and logged.starts_with("line {line_number}: ")
+}
+
+table Separator | written: Str {
+  space         | " "
+  tab           | "\t"
+  comma         | ","
+}
+
+type Gap = List<Separator> where it.size <= 3
+
+test "names that are set apart by spaces are read, and by any commas are refused" (gaps: [Gap; 3]) {
+  [before, between, after] = arrays.map(gaps, gap => gap.map(part => part.written).join(""))
+  lines = [(1, 2), (2, 3), (3, 1)].map(((a, b)) => "{before}{a}{between}{b}{after}\n")
+  outcome = run(lines.join(""))
+  if between.is_empty() or lines[0].has(',') {
+    expect outcome.is_stop_at(1)
+  } else {
+    expect outcome == one_triangle
+  }
 }
