@@ -32,4 +32,6 @@
 - Once an edge has been lost, a raise is refused unless the new budget + 1 is less than the number of edges so far, since it would break rule 1.
 - A raise changes only the budget, and room that isn't used yet takes no memory. Every edge is then kept until the sample is full again. After that the usual places apply, with n counted from the start of the stream.
 - The demo's allowance is a quarter of its budget, divided among its distinct watched nodes and rounded down.
-- The demo skips blank lines, and a line whose first word starts with # is a comment, whatever bytes follow. It logs and skips a refused edge, and exits with 1 at any other line that isn't two names in UTF-8.
+- The demo skips blank lines, and a line whose first word starts with # is a comment, whatever bytes follow. It logs and skips a refused edge, and stops at any other line that isn't two names in UTF-8.
+- When the demo stops, it prints no estimates, logs the line's number and one reason that says what to change, and exits with 1.
+- The demo stops at a name that begins or ends with a comma.
