@@ -147,3 +147,32 @@ test "names that are set apart by spaces are read, and by any commas are refused
     expect outcome == one_triangle
   }
 }
+
+test "files that each begin with a byte order mark can be joined" {
+  expect run("\u{feff}ann bo\nbo cy\n\u{feff}cy ann\n") == one_triangle
+  expect run("\u{feff}ann bo\nbo cy\n\u{feff}\u{feff}# two\n\u{feff}\ncy ann\n") == one_triangle
+}
+
+test "an unseen character in a name stops it, and the reason says which" {
+  (input, code) = each(
+    ("ann bo\nbo cy\u{a0}\ncy ann\n", "00A0"),
+    ("ann bo\nbo cy\u{200b}\ncy ann\n", "200B"),
+    ("ann bo\nbo cy\u{3000}\ncy ann\n", "3000"),
+    ("ann bo\nbo cy\u{feff}\ncy ann\n", "FEFF"),
+    ("ann bo\n\u{b}# a\n", "000B"),
+    ("ann bo\n \u{feff}bo cy\n", "FEFF"),
+    ("ann bo\nbo\u{a0}cy\n", "00A0"),
+  )
+
+  reason = "a name has the unseen character U+{code}, so remove it or use a plain space"
+  expect run(input) == :stopped("line 2: {reason}")
+}
+
+test "a line that only looks blank has no name, and is skipped" {
+  blank = each("\u{a0}", "\u{b}", " \u{feff}", "\u{200b} \u{3000}", "\u{200c}")
+  expect run("ann bo\n{blank}\nbo cy\ncy ann\n") == one_triangle
+}
+
+test "a name can be in any script, and have a non-joiner" {
+  expect run("zoë 李\n李 a\u{200c}b\na\u{200c}b zoë\n") == one_triangle
+}
