@@ -176,3 +176,11 @@ test "a line that only looks blank has no name, and is skipped" {
 test "a name can be in any script, and have a non-joiner" {
   expect run("zoë 李\n李 a\u{200c}b\na\u{200c}b zoë\n") == one_triangle
 }
+
+type Marks = Int where 0 <= it <= 3
+
+test "no byte order marks at the start of any kind of line change the answer" (marks: [Marks; 6]) {
+  lines = ["ann bo\n", "# two\n", " bo cy\r\n", "\n", "\t#cy di\n", "cy ann"]
+  marked = List.filled_by(lines.size, at => "\u{feff}".repeat(marks[at]) + lines[at])
+  expect run(marked.join("")) == one_triangle
+}
