@@ -1,7 +1,9 @@
 // Reads one line of an edge list. A line that's likely to mean something else to its author is
 // refused, since a misread list gives wrong counts that are still marked as exact.
 
-pub type BadLine = not_utf8 | not_two_names | stray_comma
+const byte_order_mark = "\u{feff}"
+
+pub type BadLine = not_utf8 | not_two_names | stray_comma | unseen(Char)
 
 pub BadLine is Shown {
   fn text(self) -> LogLine {
@@ -10,14 +12,19 @@ pub BadLine is Shown {
       :not_two_names => "expected two names"
       :stray_comma =>
         "a name can't begin or end with a comma, so separate the names with just a space"
+      :unseen(c) => {
+        code = Int(c).hex(4).upper_ascii()
+        "a name has the unseen character U+{code}, so remove it or use a plain space"
+      }
     }
   }
 }
 
 // Returns the line's two names, or none if it's blank or a comment.
 pub fn parse_line(line: [u8]) -> (Str, Str)? fails BadLine {
-  if line.trim_start().starts_with("#") { return none }
-  text = line.utf8() else fail :not_utf8
+  content = without_marks(line).trim()
+  if content.starts_with("#") { return none }
+  text = content.utf8() else fail :not_utf8
   if text.is_blank() { return none }
 
   names = text.words().list()
@@ -26,6 +33,22 @@ pub fn parse_line(line: [u8]) -> (Str, Str)? fails BadLine {
   (a, b)
 }
 
+// Where files have been joined, any line may be a file's first, and an empty file leaves its mark.
+fn without_marks(line: [u8]) -> [u8] {
+  var rest = line
+  while rest.strip_prefix(byte_order_mark) is some(after) { rest = after }
+  rest
+}
+
 fn check_name(name: Str) fails BadLine {
   if name.starts_with(",") or name.ends_with(",") { fail :stray_comma }
+  for c in name.chars {
+    if is_unseen(c) { fail :unseen(c) }
+  }
+}
+
+// Joiners and non-joiners aren't included, since some languages spell names with them.
+fn is_unseen(c: Char) -> Bool {
+  is_control = c is '\u{0}'..='\u{1f}' | '\u{7f}'..='\u{9f}'
+  is_control or c.is_space() or c is '\u{200b}' | '\u{feff}'
 }
