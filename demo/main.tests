@@ -184,3 +184,9 @@ test "no byte order marks at the start of any kind of line change the answer" (m
   marked = List.filled_by(lines.size, at => "\u{feff}".repeat(marks[at]) + lines[at])
   expect run(marked.join("")) == one_triangle
 }
+
+test "a second name that starts with # stops it, and a # later in a name doesn't" {
+  expect run("ann #x\n#x bo\nbo ann\n")
+    == :stopped("line 1: a name can't start with #, which marks a comment, so take the # off")
+  expect run("C# F#\n#x bo\nF# Go\nGo C#\n") == one_triangle
+}
