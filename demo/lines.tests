@@ -40,3 +40,26 @@ test "every character in a name is kept or refused, wherever it is" {
     }
   }
 }
+
+// Something from each class of text that the rules tell apart, other than what separates names.
+const name_parts: List<Text> = [
+  "a",
+  "李",
+  ",",
+  "#",
+  "\u{b}",
+  "\u{1}",
+  "\u{a0}",
+  "\u{200b}",
+  "\u{200c}",
+  "\u{feff}",
+]
+
+test "an edge that's accepted is read the same with its names the other way around" {
+  names = name_parts + name_parts.flat_map(first => name_parts.map(second => first + second))
+  for first in names {
+    for second in names {
+      if reading("{first} {second}") is :edge(a, b) { expect reading("{b} {a}") == :edge(b, a) }
+    }
+  }
+}
