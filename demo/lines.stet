@@ -3,7 +3,7 @@
 
 const byte_order_mark = "\u{feff}"
 
-pub type BadLine = not_utf8 | not_two_names | stray_comma | unseen(Char)
+pub type BadLine = not_utf8 | not_two_names | stray_comma | unseen(Char) | comment_mark
 
 pub BadLine is Shown {
   fn text(self) -> LogLine {
@@ -16,6 +16,7 @@ pub BadLine is Shown {
         code = Int(c).hex(4).upper_ascii()
         "a name has the unseen character U+{code}, so remove it or use a plain space"
       }
+      :comment_mark => "a name can't start with #, which marks a comment, so take the # off"
     }
   }
 }
@@ -30,6 +31,9 @@ pub fn parse_line(line: [u8]) -> (Str, Str)? fails BadLine {
   names = text.words().list()
   for name in names { check_name(name) }
   [a, b] = names else fail :not_two_names
+
+  // The edges that list this node first would be skipped as comments.
+  if b.starts_with("#") { fail :comment_mark }
   (a, b)
 }
 
