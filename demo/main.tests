@@ -190,3 +190,11 @@ test "a second name that starts with # stops it, and a # later in a name doesn't
     == :stopped("line 1: a name can't start with #, which marks a comment, so take the # off")
   expect run("C# F#\n#x bo\nF# Go\nGo C#\n") == one_triangle
 }
+
+test "a CR inside a line stops it, even in a comment, and one at either end doesn't" {
+  reason = "it has a CR in the middle, so end each line with LF or CR LF"
+  expect run("# list\r1 2\r2 3\r3 1\r") == :stopped("line 1: {reason}")
+  expect run("1 2\n2\r3\n") == :stopped("line 2: {reason}")
+  expect run("# list\r\n1 2\r\n\r\n2 3\r\r\n3 1\r") == one_triangle
+  expect run("1 2\n\u{feff}\r2 3\n \r3 1\r\u{c}") == one_triangle
+}
