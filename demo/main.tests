@@ -32,8 +32,16 @@ fn comment_line(indent: [Space], words: [List<u8>]) -> List<u8> {
   concat([spaces, "#", words.join(" ").filter(byte => byte != '\n'), "\n"])
 }
 
-test "no comment changes the answer" (indent: List<Space>, words: List<List<u8>>) {
+test "no comment changes the answer, unless it may hide a line" (
+  indent: List<Space>,
+  words: List<List<u8>>,
+) {
   comment = comment_line(indent, words)
+  if comment.split('\r').filter(part => not part.trim().is_empty()).size > 1 {
+    expect run(comment).is_stop_at(1)
+    return
+  }
+
   with Stdin = FakeStdin.new(concat([comment, "ann bo\n", comment, "bo cy\ncy ann\n", comment])) {
     expect main() == 0
   }
@@ -197,4 +205,23 @@ test "a CR inside a line stops it, even in a comment, and one at either end does
   expect run("1 2\n2\r3\n") == :stopped("line 2: {reason}")
   expect run("# list\r\n1 2\r\n\r\n2 3\r\r\n3 1\r") == one_triangle
   expect run("1 2\n\u{feff}\r2 3\n \r3 1\r\u{c}") == one_triangle
+}
+
+table LineEnd | written: Str {
+  lf          | "\n"
+  cr_lf       | "\r\n"
+  cr_cr_lf    | "\r\r\n"
+  lf_cr       | "\n\r"
+  cr          | "\r"
+  padded_cr   | " \r\t"
+}
+
+test "no line is lost, however the lines end" (ends: [LineEnd; 4], comment_at: u8) {
+  var lines: List<Text> = ["1 2", "2 3", "3 1"]
+  lines.insert(comment_at % 4, "# list")
+  outcome = run(List.filled_by(lines.size, at => lines[at] + ends[at].written).join(""))
+  match ends[..3].find_where(end => not end.written.has('\n')) {
+    some(at) => expect outcome.is_stop_at(at + 1)
+    none => expect outcome == one_triangle
+  }
 }
