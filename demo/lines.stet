@@ -3,7 +3,7 @@
 
 const byte_order_mark = "\u{feff}"
 
-pub type BadLine = not_utf8 | not_two_names | stray_comma | unseen(Char) | comment_mark
+pub type BadLine = not_utf8 | not_two_names | stray_comma | unseen(Char) | comment_mark | inner_cr
 
 pub BadLine is Shown {
   fn text(self) -> LogLine {
@@ -17,6 +17,7 @@ pub BadLine is Shown {
         "a name has the unseen character U+{code}, so remove it or use a plain space"
       }
       :comment_mark => "a name can't start with #, which marks a comment, so take the # off"
+      :inner_cr => "it has a CR in the middle, so end each line with LF or CR LF"
     }
   }
 }
@@ -24,6 +25,9 @@ pub BadLine is Shown {
 // Returns the line's two names, or none if it's blank or a comment.
 pub fn parse_line(line: [u8]) -> (Str, Str)? fails BadLine {
   content = without_marks(line).trim()
+
+  // This comes first, since a comment that ends in a lone CR would hide the lines after it.
+  if content.has('\r') { fail :inner_cr }
   if content.starts_with("#") { return none }
   text = content.utf8() else fail :not_utf8
   if text.is_blank() { return none }
