@@ -32,9 +32,10 @@ pub fn parse_line(line: [u8]) -> (Str, Str)? fails BadLine {
   text = content.utf8() else fail :not_utf8
   if text.is_blank() { return none }
 
-  names = text.words().list()
-  for name in names { check_name(name) }
-  [a, b] = names else fail :not_two_names
+  var words = text.words()
+  a = checked_name(words.next())
+  b = checked_name(words.next())
+  if words.next() is not none { fail :not_two_names }
 
   // The edges that list this node first would be skipped as comments.
   if b.starts_with("#") { fail :comment_mark }
@@ -48,11 +49,15 @@ fn without_marks(line: [u8]) -> [u8] {
   rest
 }
 
-fn check_name(name: Str) fails BadLine {
+fn checked_name(word: Str?) -> Str fails BadLine {
+  name = word else fail :not_two_names
   if name.starts_with(",") or name.ends_with(",") { fail :stray_comma }
+  if name.bytes.all(byte => byte is '!'..='~') { return name }  // This only saves decoding it.
   for c in name.chars {
     if is_unseen(c) { fail :unseen(c) }
   }
+
+  name
 }
 
 // Joiners and non-joiners aren't included, since some languages spell names with them.
