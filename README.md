@@ -133,12 +133,25 @@ Until an edge has been dropped or evicted, a raise is just like having started w
 | 40,000 throughout | 0.8% |
 
 ## The demo
-demo/main.stet reads an edge list, and watches the nodes that you name. They share a quarter of its budget of 100,000 as their allowance. A line whose first word starts with # is a comment, so take the # off names such as hashtags.
+demo/main.stet reads an edge list, and watches the nodes that you name. They share a quarter of its budget of 100,000 as their allowance.
 
     $ stet build demo/main.stet -o tmp/demo
     $ printf 'ann bo\nbo cy\ncy ann\ncy di\n' | tmp/demo cy
     edges 4, triangles 1, clustering 0.600 (exact)
     cy: degree 3, triangles 1, clustering 0.333
+
+Each edge is a line with two names in UTF-8, separated by spaces or tabs. Blank lines are skipped, and so is a comment, which is a line whose first word starts with #. Byte order marks at the very start of any line are ignored, so files that have them can be joined.
+
+At any of these, the demo prints no estimates, logs the line's number and what to change, and exits with 1.
+- A line that should be an edge, but isn't two names in UTF-8.
+- A name that begins or ends with a comma, as in `1, 2`. `Smith,J` is fine.
+- A name that has a control character, Unicode white space such as a no-break space, U+200B or U+FEFF.
+- A second name that starts with #. Take the # off names such as hashtags, in both places, since a line that begins with one is a comment.
+- A CR with something besides ASCII white space both before and after it on its line, even in a comment. Lines should end in LF or CR LF.
+
+**It can still misread two things, and say "exact".**
+- It can't tell a heading such as `4 3` or `from to` from an edge. Remove the heading, or put a # before it.
+- Other names that only look alike remain different nodes, such as `é` as one character and as `e` with a combining accent, or a Latin `a` and a Cyrillic one.
 
 ## Cost
 Memory depends on the budget and the watch list, and not on the stream's length. On average, an edge takes time in proportion to the smaller of its ends' degrees in the sample. These are for bench/main.stet's ring of 100 million edges and 950 million triangles. The error depends on the random numbers, so it's given as the root mean square and the worst of several runs. Other networks can have much larger errors.
