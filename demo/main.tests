@@ -1,4 +1,3 @@
-import arrays
 import system { FakeEnv, FakeLog, FakeStdin, FakeStdout }
 
 with Console = FakeStdout.new(), Log = FakeLog.new(), Env = FakeEnv { arguments: ["cy", "di"] }
@@ -145,8 +144,10 @@ table Separator | written: Str {
 
 type Gap = List<Separator> where it.size <= 3
 
+fn gap_text(gap: Gap) -> Text { gap.map(part => part.written).join("") }
+
 test "names that are set apart by spaces are read, and by any commas are refused" (gaps: [Gap; 3]) {
-  [before, between, after] = arrays.map(gaps, gap => gap.map(part => part.written).join(""))
+  (before, between, after) = (gap_text(gaps[0]), gap_text(gaps[1]), gap_text(gaps[2]))
   lines = [(1, 2), (2, 3), (3, 1)].map(((a, b)) => "{before}{a}{between}{b}{after}\n")
   outcome = run(lines.join(""))
   if between.is_empty() or lines[0].has(',') {
