@@ -33,9 +33,5 @@
 - A raise changes only the budget, and room that isn't used yet takes no memory. Every edge is then kept until the sample is full again. After that the usual places apply, with n counted from the start of the stream.
 - The demo's allowance is a quarter of its budget, divided among its distinct watched nodes and rounded down.
 - The demo skips blank lines, and a line whose first word starts with # is a comment, which needn't be UTF-8. It logs and skips a refused edge, and stops at any other line that isn't two names in UTF-8.
-- When the demo stops, it prints no estimates, logs the line's number and one reason that says what to change, and exits with 1.
-- The demo stops at a name that begins or ends with a comma, and at a second name that starts with #.
-- The demo ignores any byte order marks at the very start of any line. It stops at a name that has a control character, Unicode white space, U+200B or U+FEFF.
 - Only ASCII white space separates the demo's names: a space, a tab or a form feed, and not a vertical tab.
-- A line that has only Unicode white space, U+200B to U+200D, U+2060 or U+FEFF has no name, so the demo skips it as blank.
-- The demo stops at a CR that has something besides ASCII white space both before and after it on its line, even if the line is a comment or looks blank.
+- A line that has only Unicode white space, U+200B to U+200D, U+2060 or U+FEFF has no name, so the demo skips it as blank, unless it has a CR in the middle.
