@@ -1,13 +1,4 @@
-// Once the sample is full, the first of these evicts the edge in slot 0, and the second drops the
-// new edge.
-const evict_first = 0.0
-const drop_new = 0.999
-
-fn after(edges: [(Int, Int)], budget: Budget, watch_list: [Int] = []) -> Estimator<Int> {
-  var estimator = Estimator<Int>.new(budget, watch_list)
-  for (a, b) in edges { estimator.add(a, b, drop_new) }
-  estimator
-}
+import ./tests/helpers { after, drop_new, evict_first }
 
 fn clique(nodes: Int) -> List<(Int, Int)> {
   var edges = List<(Int, Int)>()

@@ -1,27 +1,13 @@
 // Worked examples of an allowance, whose answers were found by hand.
 
 import random
-import triangles { Estimator }
-import ./network { is_close }
-
-// Once a small sample is full, this drops an ordinary edge.
-const drop_new = 0.99
-
-fn after(edges: [(Int, Int)], budget: Int, watch_list: [Int], allowance: Int) -> Estimator<Int> {
-  var estimator = Estimator<Int>.with_allowance(budget, watch_list, allowance)
-  for (a, b) in edges { estimator.add(a, b, drop_new) }
-  estimator
-}
-
-fn sampled(estimator: Estimator<Int>) -> Set<(Int, Int)> {
-  Set.of(estimator.sampled_edges().map(edge => (edge.a, edge.b)))
-}
+import ./helpers { after, drop_new, is_close, sampled, send_at_random }
 
 const two_held_sides = [(1, 2), (1, 3), (4, 5), (6, 7), (8, 9), (10, 11), (2, 3)]
 
 test "a triangle with two held sides is certain, whatever the random numbers" (seed: Int) {
   var estimator = after([], budget: 4, watch_list: [1], allowance: 2), rng = random.new(seed)
-  for (a, b) in two_held_sides { estimator.add(a, b, rng.float()) }
+  send_at_random(edit estimator, two_held_sides, edit rng)
   expect sampled(estimator).has((1, 2)) and sampled(estimator).has((1, 3))
   expect estimator.triangles.estimate() == 1.0 and estimator.watched[1].triangles.estimate() == 1.0
   expect estimator.watched[1].clustering() == 1.0

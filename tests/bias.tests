@@ -2,7 +2,8 @@
 
 import random
 import triangles { Estimator }
-import ./network { Network, is_close }
+import ./helpers { is_close, send_at_random }
+import ./network { Network }
 
 // All the ways that a stream can be sampled, which are equally likely. An edge that doesn't fit is
 // tried with evenly spaced random numbers, one for each choice that it has.
@@ -164,7 +165,7 @@ test "a tenth of a large network gives estimates within a few percent" {
 
   if each(false, true) { rng.shuffle(edit edges) }
   var estimator = Estimator<Int>.new(edges.size / 10)
-  for (a, b) in edges { estimator.add(a, b, rng.float()) }
+  send_at_random(edit estimator, edges, edit rng)
   expect (estimator.triangles.estimate() / F64(nodes * 190) - 1.0).abs() < 0.05
   expect (estimator.wedges.estimate() / F64(nodes * 780) - 1.0).abs() < 0.02
 }

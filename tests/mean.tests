@@ -1,14 +1,8 @@
 // Cases for the watched nodes' mean clustering.
 
 import random
-import triangles { Budget, Estimator }
-import ./network { is_close }
-
-fn after(edges: [(Int, Int)], budget: Budget, watch_list: [Int]) -> Estimator<Int> {
-  var estimator = Estimator<Int>.new(budget, watch_list)
-  for (a, b) in edges { estimator.add(a, b, 0.99) }
-  estimator
-}
+import triangles { Estimator }
+import ./helpers { after, is_close, send_at_random }
 
 const triangle_with_tail = [(1, 2), (2, 3), (3, 1), (3, 4)]
 
@@ -42,7 +36,7 @@ test "the mean is near the truth on a ring where most nodes have no triangle fou
 
   rng.shuffle(edit edges)
   var estimator = Estimator<Int>.new(edges.size / 20, nodes)
-  for (a, b) in edges { estimator.add(a, b, rng.float()) }
+  send_at_random(edit estimator, edges, edit rng)
   mean = estimator.mean_watched_clustering() else panic("every node has ten neighbors")
   expect (mean - 2.0 / 3.0).abs() < 0.1
 }

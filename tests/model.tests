@@ -2,7 +2,8 @@
 
 import random
 import triangles { BadBudget, Estimator }
-import ./network { Network, is_close }
+import ./helpers { is_close }
+import ./network { Network }
 
 const nodes = 7
 const watch_list: List<Int> = [0, 2, 3, 6]

@@ -32,6 +32,3 @@ pub fn Network.mean_clustering(self, chosen: [Int]) -> F64? {
   if centers.is_empty() { return none }
   centers.sum(node => F64(@triangles_at(node)) / F64(@wedges_at(node))) / F64(centers.size)
 }
-
-// Whether two numbers differ only by rounding.
-pub fn is_close(a: F64, b: F64) -> Bool { (a - b).abs() <= 1e-10 * max(a, b) }

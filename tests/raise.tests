@@ -1,30 +1,18 @@
 // Worked examples of raising the budget, whose answers were found by hand.
 
 import triangles { BadBudget, Estimator }
-import ./network { is_close }
-
-// Once a small sample is full, this drops an ordinary edge.
-const drop_new = 0.99
-
-fn send(edit estimator: Estimator<Int>, edges: [(Int, Int)]) {
-  for (a, b) in edges { estimator.add(a, b, drop_new) }
-}
-
-fn sampled(estimator: Estimator<Int>) -> Set<(Int, Int)> {
-  Set.of(estimator.sampled_edges().map(edge => (edge.a, edge.b)))
-}
+import ./helpers { after, drop_new, evict_first, is_close, sampled, send }
 
 // Everything that a user can read, apart from the budget.
-fn expect_same_contents(after: Estimator<Int>, before: Estimator<Int>) {
-  expect after.sampled_edges() == before.sampled_edges() and after.edges_seen == before.edges_seen
-  expect after.triangles == before.triangles and after.wedges == before.wedges
-  expect after.watched == before.watched and after.is_exact() == before.is_exact()
-  expect after.allowance == before.allowance and after.edges_held() == before.edges_held()
+fn expect_same_contents(now: Estimator<Int>, before: Estimator<Int>) {
+  expect now.sampled_edges() == before.sampled_edges() and now.edges_seen == before.edges_seen
+  expect now.triangles == before.triangles and now.wedges == before.wedges
+  expect now.watched == before.watched and now.is_exact() == before.is_exact()
+  expect now.allowance == before.allowance and now.edges_held() == before.edges_held()
 }
 
 test "a raise makes room for more edges, and keeps those that are there" {
-  var estimator = Estimator<Int>.new(budget: 3, watch_list: [1])
-  send(edit estimator, [(1, 2), (1, 3), (1, 4)])
+  var estimator = after([(1, 2), (1, 3), (1, 4)], budget: 3, watch_list: [1])
   var not_raised = copy estimator
   estimator.raise_budget(5)
   expect estimator.budget == 5 and sampled(estimator) == Set.of([(1, 2), (1, 3), (1, 4)])
@@ -49,8 +37,7 @@ test "a raise before the first edge is like starting with that budget" {
 }
 
 test "after two raises, edges are kept and evicted under the last budget" {
-  var estimator = Estimator<Int>.new(budget: 2)
-  send(edit estimator, [(1, 2), (3, 4)])
+  var estimator = after([(1, 2), (3, 4)], budget: 2)
   estimator.raise_budget(3)
   send(edit estimator, [(5, 6)])
   estimator.raise_budget(4)
@@ -63,8 +50,7 @@ test "after two raises, edges are kept and evicted under the last budget" {
 }
 
 test "a raise leaves the allowance and the held edges as they were" {
-  var estimator = Estimator<Int>.with_allowance(budget: 3, watch_list: [1], allowance: 1)
-  send(edit estimator, [(1, 9), (2, 3), (3, 4)])
+  var estimator = after([(1, 9), (2, 3), (3, 4)], budget: 3, watch_list: [1], allowance: 1)
   estimator.raise_budget(4)
   send(edit estimator, [(5, 6), (7, 8), (10, 11), (2, 4)])
   expect is_close(estimator.triangles.estimate(), 10.0 / 3.0)
@@ -77,8 +63,7 @@ test "a raise leaves the allowance and the held edges as they were" {
 }
 
 test "a lower budget is refused, and neither it nor the same one changes anything" {
-  var estimator = Estimator<Int>.new(budget: 5)
-  send(edit estimator, [(1, 2), (2, 3)])
+  var estimator = after([(1, 2), (2, 3)], budget: 5)
   before = copy estimator
   expect before.sampled_edges().size == 2 and before.wedges.estimate() == 1.0
 
@@ -98,8 +83,7 @@ test "a lower budget is refused, and neither it nor the same one changes anythin
 expect "{BadBudget.lower}" == "the budget can't be lowered"
 
 test "the budget can be raised to the largest number" {
-  var estimator = Estimator<Int>.new(budget: 2)
-  send(edit estimator, [(1, 2), (2, 3)])
+  var estimator = after([(1, 2), (2, 3)], budget: 2)
   estimator.raise_budget(Int.max_value())
   expect estimator.add(2, 1, drop_new) fails :repeated_edge
 
@@ -110,9 +94,7 @@ test "the budget can be raised to the largest number" {
 
 // Two of these six edges are kept, so each had one chance in 3, and the pair had one in 15.
 fn after_losses() -> Estimator<Int> {
-  var estimator = Estimator<Int>.new(budget: 2, watch_list: [1])
-  send(edit estimator, [(1, 2), (1, 3), (10, 11), (12, 13), (14, 15), (16, 17)])
-  estimator
+  after([(1, 2), (1, 3), (10, 11), (12, 13), (14, 15), (16, 17)], budget: 2, watch_list: [1])
 }
 
 test "after edges are lost, a raise keeps the next ones until the sample is full" {
@@ -153,10 +135,9 @@ test "once an edge is lost, a budget that would promise exact counts is refused"
 }
 
 test "that starts with the first lost edge, and ends when the stream has passed the new budget" {
-  var estimator = Estimator<Int>.new(budget: 2)
-  send(edit estimator, [(1, 2), (3, 4)])
+  var estimator = after([(1, 2), (3, 4)], budget: 2)
   for node in 5..7 {
-    estimator.add(node, -node, each(0.0, drop_new))
+    estimator.add(node, -node, each(evict_first, drop_new))
     expect estimator.raise_budget(3) fails :ahead_of_stream
     expect estimator.raise_budget(2) succeeds
   }
