@@ -1,23 +1,15 @@
 import ./tests/helpers { after, drop_new, evict_first }
-
-fn clique(nodes: Int) -> List<(Int, Int)> {
-  var edges = List<(Int, Int)>()
-  for b in 0..nodes {
-    for a in 0..b { edges.push((a, b)) }
-  }
-
-  edges
-}
+import ./tests/network { clique }
 
 test "a clique that fits is counted exactly" {
-  estimator = after(clique(10), budget: each(44, 45, Int.max_value()))
+  estimator = after(clique(10).edges, budget: each(44, 45, Int.max_value()))
   expect estimator.is_exact() and estimator.edges_seen == 45
   expect estimator.triangles.found == 120 and estimator.triangles.estimate() == 120.0
 }
 
 test "the sample stops at its budget" {
   budget = each(2, 7, 43)
-  estimator = after(clique(10), budget)
+  estimator = after(clique(10).edges, budget)
   expect estimator.sampled_edges().size == budget and not estimator.is_exact()
 }
 
@@ -92,7 +84,7 @@ test "nodes can be names" {
 }
 
 test "clustering is the share of wedges that are closed" {
-  expect after(clique(5), budget: 10).clustering() == 1.0
+  expect after(clique(5).edges, budget: 10).clustering() == 1.0
   expect after([(0, 1), (0, 2), (0, 3)], budget: 10).clustering() == 0.0
 
   with_tail = after([(1, 2), (2, 3), (3, 1), (3, 4)], budget: 10)
@@ -118,7 +110,7 @@ test "a watched node has its own degree, triangles and clustering" {
 }
 
 test "the watch list may repeat a node, or name one that never comes" {
-  watched = after(clique(3), budget: 10, watch_list: [9, 0, 9, 0]).watched
+  watched = after(clique(3).edges, budget: 10, watch_list: [9, 0, 9, 0]).watched
   expect watched.keys() == [9, 0]
   expect watched[9] == NodeStats {} and watched[0].triangles.found == 1
 }

@@ -3,7 +3,7 @@
 import random
 import triangles { Estimator }
 import ./helpers { is_close, send_at_random }
-import ./network { Network }
+import ./network { Network, clique, ring }
 
 // All the ways that a stream can be sampled, which are equally likely. An edge that doesn't fit is
 // tried with evenly spaced random numbers, one for each choice that it has.
@@ -43,49 +43,6 @@ fn mean(outcomes: [Estimator<Int>], measure: fn(Estimator<Int>) -> F64) -> F64 {
   outcomes.sum(measure) / F64(outcomes.size)
 }
 
-// Four nodes are all linked, and a fifth is linked to two of them.
-fn four_and_one() -> Network {
-  Network { nodes: 5, edges: [(0, 1), (0, 2), (0, 3), (1, 2), (1, 3), (2, 3), (4, 0), (4, 1)] }
-}
-
-test "over all the possible samples, each estimate averages to the true count" {
-  var network = four_and_one(), rng = random.new(each(0..4))
-  rng.shuffle(edit network.edges)
-
-  outcomes = every_outcome(network, Estimator<Int>.new(each(2..=6), network.all_nodes()))
-  expect is_close(mean(outcomes, one => one.triangles.estimate()), 5.0)
-  expect is_close(mean(outcomes, one => one.wedges.estimate()), 19.0)
-  for node in network.all_nodes() {
-    estimate = mean(outcomes, one => one.watched[node].triangles.estimate())
-    expect is_close(estimate, F64(network.triangles_at(node)))
-  }
-}
-
-test "with an allowance, they do too, whenever the held edges come" {
-  var network = four_and_one(), rng = random.new(each(0..8))
-  rng.shuffle(edit network.edges)
-
-  (watch_list, allowance): (List<Int>, Int) =
-    each(([0], 1), ([0], 3), ([4], 2), ([0, 1], 2), ([2, 3, 4], 1))
-  budget = each(watch_list.size * allowance + 2..=6)
-  outcomes = every_outcome(network, Estimator<Int>.with_allowance(budget, watch_list, allowance))
-  expect is_close(mean(outcomes, one => one.triangles.estimate()), 5.0)
-  expect is_close(mean(outcomes, one => one.wedges.estimate()), 19.0)
-  for node in watch_list {
-    estimate = mean(outcomes, one => one.watched[node].triangles.estimate())
-    expect is_close(estimate, F64(network.triangles_at(node)))
-  }
-}
-
-test "a watched node that comes late to a clique is right on average" {
-  edges = [(2, 3), (2, 4), (3, 4), (2, 5), (3, 5), (1, 2), (4, 5), (1, 3), (1, 4), (1, 5)]
-  start = Estimator<Int>.with_allowance(budget: 4, watch_list: [1], allowance: 2)
-  outcomes = every_outcome(Network { nodes: 6, edges }, start)
-  expect is_close(mean(outcomes, one => one.triangles.estimate()), 10.0)
-  expect is_close(mean(outcomes, one => one.wedges.estimate()), 30.0)
-  expect is_close(mean(outcomes, one => one.watched[1].triangles.estimate()), 6.0)
-}
-
 fn expect_right_on_average(outcomes: [Estimator<Int>], network: Network) {
   expect is_close(mean(outcomes, one => one.triangles.estimate()), F64(network.triangles()))
   expect is_close(mean(outcomes, one => one.wedges.estimate()), F64(network.wedges()))
@@ -95,15 +52,42 @@ fn expect_right_on_average(outcomes: [Estimator<Int>], network: Network) {
   }
 }
 
-fn shuffled_clique(seed: Int) -> Network {
-  var network = four_and_one(), rng = random.new(seed)
-  network.edges.extend([(4, 2), (3, 4)])
-  rng.shuffle(edit network.edges)
-  network
+// Four nodes are all linked, and a fifth is linked to two of them.
+fn four_and_one() -> Network {
+  Network { nodes: 5, edges: [(0, 1), (0, 2), (0, 3), (1, 2), (1, 3), (2, 3), (4, 0), (4, 1)] }
+}
+
+expect four_and_one().triangles() == 5 and four_and_one().wedges() == 19
+
+test "over all the possible samples, each estimate averages to the true count" {
+  var rng = random.new(each(0..4))
+  network = four_and_one().shuffled(edit rng)
+  outcomes = every_outcome(network, Estimator<Int>.new(each(2..=6), network.all_nodes()))
+  expect_right_on_average(outcomes, network)
+}
+
+test "with an allowance, they do too, whenever the held edges come" {
+  var rng = random.new(each(0..8))
+  network = four_and_one().shuffled(edit rng)
+  (watch_list, allowance): (List<Int>, Int) =
+    each(([0], 1), ([0], 3), ([4], 2), ([0, 1], 2), ([2, 3, 4], 1))
+  budget = each(watch_list.size * allowance + 2..=6)
+  outcomes = every_outcome(network, Estimator<Int>.with_allowance(budget, watch_list, allowance))
+  expect_right_on_average(outcomes, network)
+}
+
+test "a watched node that comes late to a clique is right on average" {
+  edges = [(2, 3), (2, 4), (3, 4), (2, 5), (3, 5), (1, 2), (4, 5), (1, 3), (1, 4), (1, 5)]
+  network = Network { nodes: 6, edges }
+  expect network.triangles() == 10 and network.wedges() == 30 and network.triangles_at(1) == 6
+
+  start = Estimator<Int>.with_allowance(budget: 4, watch_list: [1], allowance: 2)
+  expect_right_on_average(every_outcome(network, start), network)
 }
 
 test "estimates are right on average after edges are lost and the budget is raised" {
-  network = shuffled_clique(each(0..3))
+  var rng = random.new(each(0..3))
+  network = clique(5).shuffled(edit rng)
   (budget, raises): (Int, List<(Int, Int)>) = each(
     (2, [(5, 3)]),
     (3, [(7, 5)]),
@@ -130,12 +114,7 @@ test "they are with an allowance too, whether edges are held before the raise or
 
 // Eleven of the possible edges among eight nodes, in a random order.
 fn sparse_network(edit rng: random.Rng) -> Network {
-  var network = Network { nodes: 8 }
-  for b in 0..network.nodes {
-    for a in 0..b { network.edges.push((a, b)) }
-  }
-
-  rng.shuffle(edit network.edges)
+  var network = clique(8).shuffled(edit rng)
   network.edges.truncate(11)
   network
 }
@@ -158,14 +137,10 @@ test "the mean clustering is right on average, unless it can reach its own cap" 
 test "a tenth of a large network gives estimates within a few percent" {
   // Each node on a ring is linked to the next 20, and makes a triangle with any two of those.
   nodes = 5000
-  var edges = List<(Int, Int)>(), rng = random.new(each(0..3))
-  for node in 0..nodes {
-    for step in 1..=20 { edges.push((node, (node + step) % nodes)) }
-  }
-
-  if each(false, true) { rng.shuffle(edit edges) }
-  var estimator = Estimator<Int>.new(edges.size / 10)
-  send_at_random(edit estimator, edges, edit rng)
+  var network = ring(nodes, reach: 20), rng = random.new(each(0..3))
+  if each(false, true) { network = network.shuffled(edit rng) }
+  var estimator = Estimator<Int>.new(network.edges.size / 10)
+  send_at_random(edit estimator, network.edges, edit rng)
   expect (estimator.triangles.estimate() / F64(nodes * 190) - 1.0).abs() < 0.05
   expect (estimator.wedges.estimate() / F64(nodes * 780) - 1.0).abs() < 0.02
 }

@@ -3,6 +3,7 @@
 import random
 import triangles { Estimator }
 import ./helpers { after, is_close, send_at_random }
+import ./network { ring }
 
 const triangle_with_tail = [(1, 2), (2, 3), (3, 1), (3, 4)]
 
@@ -28,15 +29,10 @@ test "the mean is capped once, and each node's own ratio is still capped" {
 
 test "the mean is near the truth on a ring where most nodes have no triangle found" {
   // Each node is linked to the 5 on either side, so 30 of its 45 pairs of neighbors are linked.
-  nodes = List.filled_by(20_000, node => node)
-  var edges = List<(Int, Int)>(), rng = random.new(each(0..3))
-  for node in nodes {
-    for step in 1..=5 { edges.push((node, (node + step) % nodes.size)) }
-  }
-
-  rng.shuffle(edit edges)
-  var estimator = Estimator<Int>.new(edges.size / 20, nodes)
-  send_at_random(edit estimator, edges, edit rng)
+  var rng = random.new(each(0..3))
+  network = ring(nodes: 20_000, reach: 5).shuffled(edit rng)
+  var estimator = Estimator<Int>.new(network.edges.size / 20, network.all_nodes())
+  send_at_random(edit estimator, network.edges, edit rng)
   mean = estimator.mean_watched_clustering() else panic("every node has ten neighbors")
   expect (mean - 2.0 / 3.0).abs() < 0.1
 }

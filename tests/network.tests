@@ -1,7 +1,34 @@
 // A whole network, stored as a list, with counts that try every choice of nodes.
 
+import random
+
 // Its nodes are the numbers from 0 up to `nodes`.
 pub data Network { nodes: Int, edges: List<(Int, Int)> = [] }
+
+// Every node is linked to every other.
+pub fn clique(nodes: Int) -> Network {
+  var network = Network { nodes }
+  for b in 0..nodes {
+    for a in 0..b { network.edges.push((a, b)) }
+  }
+
+  network
+}
+
+// The nodes are in a circle, and each is linked to the next `reach` of them.
+pub fn ring(nodes: Int, reach: Int) -> Network {
+  var network = Network { nodes }
+  for node in 0..nodes {
+    for step in 1..=reach { network.edges.push((node, (node + step) % nodes)) }
+  }
+
+  network
+}
+
+pub fn Network.shuffled(take self, edit rng: random.Rng) -> Network {
+  rng.shuffle(edit @edges)
+  self
+}
 
 pub fn Network.has(self, a: Int, b: Int) -> Bool { @edges.has((a, b)) or @edges.has((b, a)) }
 

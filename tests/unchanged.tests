@@ -3,6 +3,8 @@
 
 import random
 import triangles { Estimator, NodeStats, Refusal }
+import ./helpers { send_at_random }
+import ./network { clique }
 
 // A caller may list its failures, match every refusal and name every field of a node's counts.
 fn degree_after(a: Int, b: Int) -> Int fails Refusal {
@@ -24,10 +26,7 @@ test "an older caller still compiles" {
 
 test "without an allowance, the same random numbers give the answers that they always have" {
   var estimator = Estimator<Int>.new(300, [0, 59]), rng = random.new(7)
-  for b in 0..60 {
-    for a in 0..b { estimator.add(a, b, rng.float()) }
-  }
-
+  send_at_random(edit estimator, clique(60).edges, edit rng)
   expect estimator.triangles.estimate() == 33267.207157190656
   expect estimator.wedges.estimate() == 102576.84000000001
   expect estimator.watched[0].triangles.estimate() == 1284.7513266443702
