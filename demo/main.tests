@@ -1,26 +1,51 @@
 import system { FakeEnv, FakeLog, FakeStdin, FakeStdout }
 
-with Console = FakeStdout.new(), Log = FakeLog.new(), Env = FakeEnv { arguments: ["cy", "di"] }
+// A run's exit code, and all that it printed and logged.
+data Outcome { code: u8, output: Text, log: List<Text> }
 
-test "it skips a self-loop, and reports on the watched nodes"
-    with Stdin = FakeStdin.new("# friends\nann bo\nbo cy\nbo bo\n\ncy\tann\ncy di\n") {
-  expect main() == 0
-  expect Console.out.utf8_lossy().lines() == [
-    "edges 4, triangles 1, clustering 0.600 (exact)",
-    "cy: degree 3, triangles 1, clustering 0.333",
-    "di: degree 1, triangles 0, clustering undefined",
-  ]
+fn run(input: [u8], watching: List<Text> = []) -> Outcome {
+  with Stdin = FakeStdin.new(input),
+      Console = FakeStdout.new(),
+      Log = FakeLog.new(),
+      Env = FakeEnv { arguments: watching } {
+    code = main()
+    Outcome { code, output: Console.out.utf8_lossy(), log: Log.lines }
+  }
 }
 
-test "an indented comment isn't an edge" with Stdin = FakeStdin.new("ann bo\n  #cy ann\nbo cy\n") {
-  expect main() == 0
-  expect Console.out.utf8_lossy().lines()[0] == "edges 2, triangles 0, clustering 0.000 (exact)"
+fn printed(lines: [Text], log: List<Text> = []) -> Outcome {
+  Outcome { code: 0, output: lines.join("\n") + "\n", log }
 }
 
-test "a comment needn't be UTF-8"
-    with Stdin = FakeStdin.new(concat(["# caf", [0xe9], "\nann bo"])) {
-  expect main() == 0
-  expect Console.out.starts_with("edges 1,")
+fn stopped(reason: Text) -> Outcome { Outcome { code: 1, output: "", log: [reason] } }
+
+fn Outcome.is_stop_at(self, line_number: Int) -> Bool {
+  @log is [reason] and self == stopped(reason) and reason.starts_with("line {line_number}: ")
+}
+
+const one_edge = printed(["edges 1, triangles 0, clustering undefined (exact)"])
+const one_triangle = printed(["edges 3, triangles 1, clustering 1.000 (exact)"])
+
+test "the demo skips a self-loop, and reports on the watched nodes" {
+  input = "# friends\nann bo\nbo cy\nbo bo\n\ncy\tann\ncy di\n"
+  expect run(input, watching: ["cy", "di"])
+    == printed(
+      [
+        "edges 4, triangles 1, clustering 0.600 (exact)",
+        "cy: degree 3, triangles 1, clustering 0.333",
+        "di: degree 1, triangles 0, clustering undefined",
+      ],
+      log: ["skipped line 4: an edge can't join a node to itself"],
+    )
+}
+
+test "an indented comment isn't an edge" {
+  expect run("ann bo\n  #cy ann\nbo cy\n")
+    == printed(["edges 2, triangles 0, clustering 0.000 (exact)"])
+}
+
+test "a comment needn't be UTF-8" {
+  expect run(concat(["# caf", [0xe9], "\nann bo"])) == one_edge
 }
 
 type Space = space | tab
@@ -41,39 +66,30 @@ test "no comment changes the answer, unless it may hide a line" (
     return
   }
 
-  with Stdin = FakeStdin.new(concat([comment, "ann bo\n", comment, "bo cy\ncy ann\n", comment])) {
-    expect main() == 0
-  }
-
-  expect Log.lines.is_empty()
-  expect Console.out.utf8_lossy().lines() == [
+  input = concat([comment, "ann bo\n", comment, "bo cy\ncy ann\n", comment])
+  expect run(input, watching: ["cy", "di"]) == printed([
     "edges 3, triangles 1, clustering 1.000 (exact)",
     "cy: degree 2, triangles 1, clustering 1.000",
     "di: degree 0, triangles 0, clustering undefined",
-  ]
+  ])
 }
 
-test "a line that isn't an edge stops it" with Stdin = FakeStdin.new("ann bo\ncy\n") {
-  expect main() == 1
-  expect Console.out.is_empty()
+test "a line with one name or three stops the demo" {
+  line = each("cy", "ann bo cy")
+  expect run("ann bo\n{line}\n", watching: ["cy", "di"]) == stopped("line 2: expected two names")
 }
 
-test "a refused edge is logged with its line" with Stdin = FakeStdin.new("a b\n\nb b\nb a\n") {
-  expect main() == 0
-  expect Log.lines == [
+test "a refused edge is logged with its line" {
+  log: List<Text> = [
     "skipped line 3: an edge can't join a node to itself",
     "skipped line 4: the edge has already been added",
   ]
+
+  expect run("a b\n\nb b\nb a\n") == Outcome { ..one_edge, log }
 }
 
-test "a third name stops it" with Stdin = FakeStdin.new("ann bo\nann bo cy\n") {
-  expect main() == 1
-  expect Console.out.is_empty() and Log.lines == ["line 2: expected two names"]
-}
-
-test "a line that isn't UTF-8 stops it" with Stdin = FakeStdin.new(['a', ' ', 0xff]) {
-  expect main() == 1
-  expect Console.out.is_empty() and Log.lines == ["line 1: it isn't UTF-8"]
+test "a line that isn't UTF-8 stops the demo" {
+  expect run(['a', ' ', 0xff], watching: ["cy", "di"]) == stopped("line 1: it isn't UTF-8")
 }
 
 // A triangle, and then more edges at one of its corners.
@@ -81,14 +97,12 @@ fn triangle_with_leaves(edges: Int) -> Text {
   "ann bo\nbo cy\ncy ann\n" + List.filled_by(edges - 3, leaf => "cy {leaf}\n").join("")
 }
 
-test "past its budget, it says that the counts are estimated"
-    with Stdin = FakeStdin.new(triangle_with_leaves(budget + 2)) {
-  expect main() == 0
-  expect Console.out.utf8_lossy().lines() == [
+test "past its budget, the demo says that the counts are estimated" {
+  expect run(triangle_with_leaves(budget + 2), watching: ["cy", "di"]) == printed([
     "edges 100002, triangles 1, clustering 0.000 (estimated)",
     "cy: degree 100001, triangles 1, clustering 0.000",
     "di: degree 0, triangles 0, clustering undefined",
-  ]
+  ])
 }
 
 test "the distinct watched nodes share a quarter of the budget, rounded down" {
@@ -99,41 +113,13 @@ test "the distinct watched nodes share a quarter of the budget, rounded down" {
   expect allowance_for(List.filled_by(25_001, node => "{node}")) == 0
 }
 
-test "it needn't watch anyone" with Env = FakeEnv {}, Stdin = FakeStdin.new("ann bo\n") {
-  expect main() == 0
-  expect Console.out.utf8_lossy().lines() == ["edges 1, triangles 0, clustering undefined (exact)"]
-}
+test "the demo needn't watch anyone" { expect run("ann bo\n") == one_edge }
 
-// How a run ended. Its text is all that it printed, or the one line that it logged.
-type Outcome = printed(Text) | stopped(Text)
-
-fn run(input: [u8]) -> Outcome {
-  with Stdin = FakeStdin.new(input),
-      Console = FakeStdout.new(),
-      Log = FakeLog.new(),
-      Env = FakeEnv {} {
-    code = main()
-    if code == 0 {
-      expect Log.lines.is_empty()
-      return :printed(Console.out.utf8_lossy().trim_suffix("\n"))
-    }
-
-    expect code == 1 and Console.out.is_empty() and Log.lines.size == 1
-    :stopped(Log.lines[0])
-  }
-}
-
-const one_triangle: Outcome = :printed("edges 3, triangles 1, clustering 1.000 (exact)")
-
-test "a comma at either end of a name stops it, and one inside a name doesn't" {
+test "a comma at either end of a name stops the demo, and one inside a name doesn't" {
   reason = "a name can't begin or end with a comma, so separate the names with just a space"
-  expect run("1, 2\n2, 3\n3, 1\n") == :stopped("line 1: {reason}")
-  expect run("1 2\n2 ,3\n") == :stopped("line 2: {reason}")
-  expect run("Smith,J Lee,K\n") == :printed("edges 1, triangles 0, clustering undefined (exact)")
-}
-
-fn Outcome.is_stop_at(self, line_number: Int) -> Bool {
-  self is :stopped(logged) and logged.starts_with("line {line_number}: ")
+  expect run("1, 2\n2, 3\n3, 1\n") == stopped("line 1: {reason}")
+  expect run("1 2\n2 ,3\n") == stopped("line 2: {reason}")
+  expect run("Smith,J Lee,K\n") == one_edge
 }
 
 table Separator | written: Str {
@@ -162,7 +148,7 @@ test "files that each begin with a byte order mark can be joined" {
   expect run("\u{feff}ann bo\nbo cy\n\u{feff}\u{feff}# two\n\u{feff}\ncy ann\n") == one_triangle
 }
 
-test "an unseen character in a name stops it, and the reason says which" {
+test "an unseen character in a name stops the demo, and the reason says which" {
   (input, code) = each(
     ("ann bo\nbo cy\u{a0}\ncy ann\n", "00A0"),
     ("ann bo\nbo cy\u{200b}\ncy ann\n", "200B"),
@@ -174,7 +160,7 @@ test "an unseen character in a name stops it, and the reason says which" {
   )
 
   reason = "a name has the unseen character U+{code}, so remove it or use a plain space"
-  expect run(input) == :stopped("line 2: {reason}")
+  expect run(input) == stopped("line 2: {reason}")
 }
 
 test "a line that only looks blank has no name, and is skipped" {
@@ -194,16 +180,16 @@ test "no byte order marks at the start of any kind of line change the answer" (m
   expect run(marked.join("")) == one_triangle
 }
 
-test "a second name that starts with # stops it, and a # later in a name doesn't" {
+test "a second name that starts with # stops the demo, and a # later in a name doesn't" {
   expect run("ann #x\n#x bo\nbo ann\n")
-    == :stopped("line 1: a name can't start with #, which marks a comment, so take the # off")
+    == stopped("line 1: a name can't start with #, which marks a comment, so take the # off")
   expect run("C# F#\n#x bo\nF# Go\nGo C#\n") == one_triangle
 }
 
-test "a CR inside a line stops it, even in a comment, and one at either end doesn't" {
+test "a CR inside a line stops the demo, even in a comment, and one at either end doesn't" {
   reason = "it has a CR in the middle, so end each line with LF or CR LF"
-  expect run("# list\r1 2\r2 3\r3 1\r") == :stopped("line 1: {reason}")
-  expect run("1 2\n2\r3\n") == :stopped("line 2: {reason}")
+  expect run("# list\r1 2\r2 3\r3 1\r") == stopped("line 1: {reason}")
+  expect run("1 2\n2\r3\n") == stopped("line 2: {reason}")
   expect run("# list\r\n1 2\r\n\r\n2 3\r\r\n3 1\r") == one_triangle
   expect run("1 2\n\u{feff}\r2 3\n \r3 1\r\u{c}") == one_triangle
 }
