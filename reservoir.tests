@@ -22,7 +22,7 @@ test "a held edge takes the next free slot while there's room" (draw: Draw) {
   expect choose_held_slot(2, 3, draw) == 2
 }
 
-test "after that, it has an equal chance of each slot, however long the stream" {
+test "a held edge has an equal chance of each slot in a full sample, however long the stream" {
   seen = each(4, 5, 1 << 56)
   slots = List.filled_by(8, eighth => choose_held_slot(seen, 4, F64(eighth) / 8.0))
   expect slots == [0, 0, 1, 1, 2, 2, 3, 3]

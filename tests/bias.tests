@@ -66,7 +66,7 @@ test "over all the possible samples, each estimate averages to the true count" {
   expect_right_on_average(outcomes, network)
 }
 
-test "with an allowance, they do too, whenever the held edges come" {
+test "estimates are right on average with an allowance, whenever the held edges come" {
   var rng = random.new(each(0..8))
   network = four_and_one().shuffled(edit rng)
   (watch_list, allowance): (List<Int>, Int) =
@@ -103,7 +103,7 @@ test "estimates are right on average after edges are lost and the budget is rais
   expect_right_on_average(every_outcome(network, start, raises), network)
 }
 
-test "they are with an allowance too, whether edges are held before the raise or after it" {
+test "estimates are right on average whether edges are held before a late raise or after it" {
   edges = [(2, 3), (2, 4), (3, 4), (2, 5), (3, 5), (4, 5), (0, 2), (0, 3), (0, 4)]
   var network = Network { nodes: 6, edges }
   network.edges.insert(each(0, 7, 8), (1, 2))

@@ -55,7 +55,7 @@ test "a long stream of new names takes no more memory than its sample" {
   expect edges_seen == edges
 }
 
-test "nor does one whose watched node outgrows its allowance" {
+test "memory stays bounded when a watched node outgrows its allowance" {
   edges_held = tasks.isolated(limits, () => {
     var estimator = Estimator<Text>.with_allowance(budget, ["hub"], budget - 2), rng = random.new(1)
     for leaf in 0..200_000 { estimator.add("hub", "leaf {leaf}", rng.float()) }
@@ -65,7 +65,7 @@ test "nor does one whose watched node outgrows its allowance" {
   expect edges_held == budget - 2
 }
 
-test "nor does one whose budget is raised a thousand times, long after edges were first lost" {
+test "memory stays bounded through a thousand late raises" {
   sample_size = tasks.isolated(limits, () => {
     var estimator = Estimator<Int>.new(budget / 2)
     for node in 0..200_000 {

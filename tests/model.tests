@@ -237,11 +237,14 @@ fn ratio(part: Int, whole: Int) -> F64? {
   if whole == 0 { none } else { F64(part) / F64(whole) }
 }
 
-test "it agrees with the model" (budget: SmallBudget, arrivals: List<Arrival>) {
+test "an estimator agrees with the model" (budget: SmallBudget, arrivals: List<Arrival>) {
   compare(budget, arrivals)
 }
 
-test "it agrees when the budget is raised" (budget: SmallBudget, steps: List<(Raise, Arrival)>) {
+test "an estimator agrees with the model when the budget is raised" (
+  budget: SmallBudget,
+  steps: List<(Raise, Arrival)>,
+) {
   compare(budget, steps.map(step => step.1), steps.map(step => step.0))
 }
 
@@ -254,13 +257,13 @@ fn dense_arrivals(edit rng: random.Rng) -> List<Arrival> {
   })
 }
 
-test "it agrees with the model on dense networks" {
+test "an estimator agrees with the model on dense networks" {
   budget = each(2..=22)
   var rng = random.new(budget)
   compare(budget, dense_arrivals(edit rng))
 }
 
-test "it agrees on dense networks whose budgets are raised after edges are lost" {
+test "an estimator agrees with the model on dense networks with late raises" {
   budget = each(2..=12)
   var rng = random.new(each(0..6))
   var raises = List.filled(80, Raise(0))

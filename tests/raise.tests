@@ -134,7 +134,7 @@ test "once an edge is lost, a budget that would promise exact counts is refused"
   expect_same_contents(estimator, after_losses())
 }
 
-test "that starts with the first lost edge, and ends when the stream has passed the new budget" {
+test "a raise is refused from the first lost edge until the stream has passed the new budget" {
   var estimator = after([(1, 2), (3, 4)], budget: 2)
   for node in 5..7 {
     estimator.add(node, -node, each(evict_first, drop_new))
