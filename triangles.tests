@@ -1,4 +1,4 @@
-import ./tests/helpers { after, drop_new, evict_first }
+import ./tests/helpers { after, drop_new, evict_first, sampled }
 import ./tests/network { clique }
 
 test "a clique that fits is counted exactly" {
@@ -68,6 +68,18 @@ test "a refusal names a self-loop before a bad random number, and that before a 
   expect estimator.add(1, 2, bad_random) fails :bad_random
 }
 
+test "each refusal says what's wrong" {
+  expect "{Refusal.self_loop}" == "an edge can't join a node to itself"
+  expect "{Refusal.bad_random}" == "the random number has to be at least 0 and less than 1"
+  expect "{Refusal.repeated_edge}" == "the edge has already been added"
+  expect "{BadAllowance.negative}" == "the allowance can't be negative"
+  expect "{BadAllowance.too_large}"
+    == "the allowances of all the watched nodes can't add up to more than the budget less 2"
+  expect "{BadBudget.lower}" == "the budget can't be lowered"
+  expect "{BadBudget.ahead_of_stream}"
+    == "an edge has been lost, so the new budget can't be more than the edges so far less 2"
+}
+
 test "a repeat of an edge that wasn't kept can't be noticed" {
   expect after([(1, 2), (2, 3), (4, 5), (4, 5)], budget: 2).edges_seen == 4
 }
@@ -77,10 +89,30 @@ test "a repeat that isn't noticed finds its triangle again" {
   expect estimator.triangles.found == 2 and not estimator.is_exact()
 }
 
+test "negative zero evicts the first edge, which can then come back" {
+  var estimator = after([(1, 2), (3, 4)], budget: 2, watch_list: [1])
+  estimator.add(5, 6, -0.0)
+  expect sampled(estimator) == Set.of([(5, 6), (3, 4)])
+
+  estimator.add(2, 1, drop_new)
+  expect estimator.edges_seen == 4 and estimator.watched[1].degree == 2
+  expect sampled(estimator) == Set.of([(5, 6), (3, 4)])
+}
+
 test "nodes can be names" {
   var estimator = Estimator<Text>.new(10)
   for (a, b) in [("ann", "bo"), ("bo", "cy"), ("cy", "ann")] { estimator.add(a, b, 0.5) }
   expect estimator.triangles.estimate() == 1.0
+}
+
+test "nodes can have two parts" {
+  var estimator = Estimator<(Int, Text)>.new(10, [(2, "a")])
+  estimator.add((1, "a"), (1, "b"), drop_new)
+  estimator.add((1, "b"), (2, "a"), drop_new)
+  estimator.add((2, "a"), (1, "a"), drop_new)
+  estimator.add((2, "a"), (2, "b"), drop_new)
+  expect estimator.triangles.estimate() == 1.0 and estimator.clustering() == 0.6
+  expect estimator.watched[(2, "a")].degree == 3
 }
 
 test "clustering is the share of wedges that are closed" {

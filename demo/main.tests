@@ -115,6 +115,24 @@ test "the distinct watched nodes share a quarter of the budget, rounded down" {
 
 test "the demo needn't watch anyone" { expect run("ann bo\n") == one_edge }
 
+test "with no input, the demo reports each watched node once" {
+  expect run("", watching: ["bo", "ann", "bo"]) == printed([
+    "edges 0, triangles 0, clustering undefined (exact)",
+    "bo: degree 0, triangles 0, clustering undefined",
+    "ann: degree 0, triangles 0, clustering undefined",
+  ])
+}
+
+test "a form feed separates names" { expect run("1\u{c}2\n2 3\n3 1\n") == one_triangle }
+
+test "names aren't read as numbers" {
+  expect run("1 2\n2 3\n3 01\n") == printed(["edges 3, triangles 0, clustering 0.000 (exact)"])
+}
+
+test "a note after an edge stops the demo" {
+  expect run("1 2\n2 3 # note\n") == stopped("line 2: expected two names")
+}
+
 test "a comma at either end of a name stops the demo, and one inside a name doesn't" {
   reason = "a name can't begin or end with a comma, so separate the names with just a space"
   expect run("1, 2\n2, 3\n3, 1\n") == stopped("line 1: {reason}")

@@ -1,6 +1,6 @@
 // Worked examples of raising the budget, whose answers were found by hand.
 
-import triangles { BadBudget, Estimator }
+import triangles { Estimator }
 import ./helpers { after, drop_new, evict_first, is_close, sampled, send }
 
 // Everything that a user can read, apart from the budget.
@@ -80,8 +80,6 @@ test "a lower budget is refused, and neither it nor the same one changes anythin
   expect estimator.budget == 8
 }
 
-expect "{BadBudget.lower}" == "the budget can't be lowered"
-
 test "the budget can be raised to the largest number" {
   var estimator = after([(1, 2), (2, 3)], budget: 2)
   estimator.raise_budget(Int.max_value())
@@ -125,6 +123,30 @@ test "a side is scaled by the chance that it had, whether it came before the rai
   send(edit estimator, edges)
   expect estimator.triangles.found == 1 and is_close(estimator.triangles.estimate(), scale)
   expect is_close(estimator.watched[1].triangles.estimate(), scale)
+}
+
+test "held edges use the room from a late raise" {
+  edges = [(2, 3), (4, 5), (6, 7), (8, 9), (10, 11), (12, 13), (14, 15), (16, 17)]
+  var estimator = after(edges, budget: 4, watch_list: [1], allowance: 2)
+  estimator.raise_budget(6)
+  send(edit estimator, [(1, 2), (1, 3)])
+  expect sampled(estimator) == Set.of([(2, 3), (4, 5), (6, 7), (8, 9), (1, 2), (1, 3)])
+  expect estimator.edges_held() == 2
+  expect estimator.triangles.found == 1 and estimator.triangles.estimate() == 2.0
+  expect estimator.wedges.found == 3 and estimator.wedges.estimate() == 5.0
+}
+
+test "the clustering ratios follow the estimates after a late raise" {
+  edges = [(1, 2), (1, 3), (10, 11), (10, 12), (1, 5)]
+  var estimator = after(edges, budget: 2, watch_list: [1, 10])
+  estimator.raise_budget(3)
+  send(edit estimator, [(1, 4), (2, 4)])
+  expect is_close(estimator.triangles.estimate(), 2.5)
+  expect is_close(estimator.wedges.estimate(), 13.5)
+  expect estimator.clustering() is some(overall) and is_close(overall, 5.0 / 9.0)
+  expect estimator.watched[1].clustering() is some(ratio) and is_close(ratio, 5.0 / 12.0)
+  expect estimator.watched[10].clustering() == 0.0
+  expect estimator.mean_watched_clustering() is some(mean) and is_close(mean, 5.0 / 24.0)
 }
 
 test "once an edge is lost, a budget that would promise exact counts is refused" {
