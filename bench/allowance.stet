@@ -5,6 +5,7 @@
 import io
 import random
 import triangles { Estimator }
+import ./averages { root_mean_square }
 
 const people = 30_000
 const links_each = 10
@@ -57,10 +58,6 @@ fn relative_error(count: triangles.Count, exact: triangles.Count) -> F64 {
 }
 
 fn percent(share: F64) -> Text { "{(100.0 * share).to_fixed(1)}%" }
-
-fn root_mean_square(errors: [F64]) -> F64 {
-  (errors.sum(error => error * error) / F64(errors.size)).sqrt()
-}
 
 fn print_errors(start: Estimator<Int>, edges: [(Int, Int)], exact: Estimator<Int>, runs: Int) {
   var overall = List<F64>(), at_nodes = List<F64>(), held = 0

@@ -4,6 +4,7 @@
 import io
 import random
 import triangles { Budget, Estimator }
+import ./ring { Ring }
 
 // In a ring, each node is linked to the next few. With hubs, one star arrives after another, each
 // a tenth the size of all before it, so that each fills much of the sample and then fades from it.
@@ -14,12 +15,9 @@ const reach = 20
 // Each of these streams about `edges` edges, and returns the true number of triangles.
 fn stream_ring(edit estimator: Estimator<Int>, edges: Int) -> Int {
   var rng = random.new(1)
-  nodes = max(edges / reach, 3 * reach + 1)
-  for step in 1..=reach {
-    for node in 0..nodes { estimator.add(node, (node + step) % nodes, rng.float()) }
-  }
-
-  nodes * reach * (reach - 1) / 2
+  network = Ring { nodes: max(edges / reach, 3 * reach + 1), reach }
+  network.stream((a, b) => estimator.add(a, b, rng.float()))
+  network.triangle_count()
 }
 
 fn stream_hubs(edit estimator: Estimator<Int>, edges: Int) -> Int {

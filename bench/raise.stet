@@ -5,27 +5,27 @@
 import io
 import random
 import triangles { Budget, Estimator }
+import ./averages { average, root_mean_square }
+import ./ring { Ring }
 
 const reach = 20
 
-data Plan { nodes: Int, first_budget: Budget, last_budget: Budget, raises: Int }
+data Plan { network: Ring, first_budget: Budget, last_budget: Budget, raises: Int }
 
 fn relative_error(plan: Plan, seed: Int) -> F64 {
   var estimator = Estimator<Int>.new(plan.first_budget), rng = random.new(seed), raised = 0
-  gap = plan.nodes * reach / (plan.raises + 1)
-  for step in 1..=reach {
-    for node in 0..plan.nodes {
-      if raised < plan.raises and estimator.edges_seen == (raised + 1) * gap {
-        raised += 1
-        more = (plan.last_budget - plan.first_budget) * raised / plan.raises
-        estimator.raise_budget(plan.first_budget + more)
-      }
-
-      estimator.add(node, (node + step) % plan.nodes, rng.float())
+  gap = plan.network.edge_count() / (plan.raises + 1)
+  plan.network.stream((a, b) => {
+    if raised < plan.raises and estimator.edges_seen == (raised + 1) * gap {
+      raised += 1
+      more = (plan.last_budget - plan.first_budget) * raised / plan.raises
+      estimator.raise_budget(plan.first_budget + more)
     }
-  }
 
-  estimator.triangles.estimate() / F64(plan.nodes * reach * (reach - 1) / 2) - 1.0
+    estimator.add(a, b, rng.float())
+  })
+
+  estimator.triangles.estimate() / F64(plan.network.triangle_count()) - 1.0
 }
 
 fn usage() -> u8 {
@@ -40,12 +40,11 @@ fn main() -> u8 {
   last_budget = Budget.of(last) else return usage()
   if edges <= 3 * reach * reach or raises < 0 or runs < 1 { return usage() }
 
-  plan = Plan { nodes: edges / reach, first_budget, last_budget, raises }
+  plan = Plan { network: Ring { nodes: edges / reach, reach }, first_budget, last_budget, raises }
   start = Clock.monotonic()
   errors = List.filled_by(runs, run => 100.0 * relative_error(plan, run + 1))
-  typical = (errors.sum(error => error * error) / F64(runs)).sqrt()
   Console.print("{(Clock.monotonic() - start) / runs} for each run")
-  Console.print("{typical.to_fixed(2)} percent typical error")
-  Console.print("{(errors.sum() / F64(runs)).to_fixed(2)} percent mean error")
+  Console.print("{root_mean_square(errors).to_fixed(2)} percent typical error")
+  Console.print("{average(errors).to_fixed(2)} percent mean error")
   0
 }
