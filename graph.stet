@@ -113,14 +113,14 @@ pub proof fn one_edge_per_neighbor<Node: Key + Copy + Owned>(
 // An evicted edge's link is really gone, since no other edge repeats it.
 pub proof fn links_after_replacing<Node: Key + Copy + Owned>(
   edges: [Edge<Node>],
-  slot: Int,
+  at: Int,
   edge: Edge<Node>,
 ) {
-  require is_simple(edges), 0 <= slot < edges.size
+  require is_simple(edges), 0 <= at < edges.size
   claim every a: Node {
     every b: Node {
-      links(edges.with_item_at(slot, edge), a, b)
-        == (edge.joins(a, b) or (links(edges, a, b) and not edges[slot].joins(a, b)))
+      links(edges.with_item_at(at, edge), a, b)
+        == (edge.joins(a, b) or (links(edges, a, b) and not edges[at].joins(a, b)))
     }
   }
 }

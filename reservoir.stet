@@ -1,10 +1,11 @@
-// Reservoir sampling: which edges are kept, and how to make up for those that weren't.
+// Reservoir sampling: which ordinary edges are kept, and how to make up for those that weren't.
 //
-// Once `seen` edges have arrived, every choice of `budget` of them is equally likely to be the
-// sample. In each function here, `seen` leaves out the edge that's arriving.
+// A place is a position among the sample's ordinary edges, numbered from 0. In each function here,
+// `seen` ordinary edges have competed for `places` of them, not counting the edge that's arriving.
+// A held edge doesn't compete, but takes one place away for good.
 //
-// Held edges take no part in this, so `seen`, `budget` and the slots are those of the ordinary
-// edges. A held edge takes one slot away for good, and what's left is still a fair choice of them.
+// Until a late raise, every choice of that many edges is equally likely to be the sample, and the
+// scales here rely on that. After one, periods.stet corrects them.
 
 must not panic
 
@@ -21,67 +22,67 @@ pub type Scale = F64 where it >= 1.0 and it.is_finite()
 // The scales for something that's found by one ordinary edge, and by two.
 pub data Scales { one_edge: Scale, two_edges: Scale }
 
-// Returns the slot for the arriving edge, or none if it's to be dropped. While there's room, that's
-// the first free slot.
-pub fn choose_slot(seen: Int, budget: Budget, draw: Draw) -> Int? {
+// Returns the place for the arriving edge, or none if it's to be dropped. While there's room,
+// that's the first free place.
+pub fn choose_place(seen: Int, places: Budget, draw: Draw) -> Int? {
   require seen >= 0
 
-  claim if seen < budget { result == seen }
-  claim if result is some(slot) { 0 <= slot < budget }
+  claim if seen < places { result == seen }
+  claim if result is some(place) { 0 <= place < places }
 
-  // After that, each slot is chosen by an equal share of the draws, and the rest drop the edge.
-  claim if seen >= budget {
-    place = (draw * (F64(seen) + 1.0)).to_int()
-    if place is some(slot) and slot < budget { result == slot } else { result is none }
+  // After that, each place is chosen by an equal share of the draws, and the rest drop the edge.
+  claim if seen >= places {
+    drawn = (draw * (F64(seen) + 1.0)).to_int()
+    if drawn is some(place) and place < places { result == place } else { result is none }
   }
 
-  if seen < budget { return seen }
+  if seen < places { return seen }
 
   // The edge takes one of seen + 1 equally likely places, and the first few are the sample.
-  (draw * (F64(seen) + 1.0)).to_int(low: 0, high: budget - 1)
+  (draw * (F64(seen) + 1.0)).to_int(low: 0, high: places - 1)
 }
 
-// Returns the slot that an arriving held edge takes away: the first free one, or else any of them.
-pub fn choose_held_slot(seen: Size, budget: Budget, draw: Draw) -> Size {
+// Returns the place that an arriving held edge takes away: the first free one, or else any of them.
+pub fn choose_held_place(seen: Size, places: Budget, draw: Draw) -> Size {
   // That many are in the sample, and no list is longer.
-  proved require min(seen, budget) <= 1 << 48
-  claim if seen < budget { result == seen } else { result == (draw * F64(budget)).to_int() }
-  claim result < budget
+  proved require min(seen, places) <= 1 << 48
+  claim if seen < places { result == seen } else { result == (draw * F64(places)).to_int() }
+  claim result < places
 
-  if seen < budget { return seen }
+  if seen < places { return seen }
 
-  // Even the largest draw can't round up to the end of the slots.
-  prove draw * F64(budget) < F64(budget)
-  (draw * F64(budget)).to_int(low: 0, high: budget - 1) else panic("a draw is less than 1")
+  // Even the largest draw can't round up to the end of the places.
+  prove draw * F64(places) < F64(places)
+  (draw * F64(places)).to_int(low: 0, high: places - 1) else panic("a draw is less than 1")
 }
 
-pub inline fn scales_after(seen: Int, budget: Budget) -> Scales {
-  claim if seen <= budget {
+pub inline fn scales_after(seen: Int, places: Budget) -> Scales {
+  claim if seen <= places {
     result.one_edge == 1.0 and result.two_edges == 1.0
   } else {
-    is_about(result.one_edge, F64(seen) / F64(budget))
-      and is_about(result.two_edges, pairs(seen) / pairs(budget))
+    is_about(result.one_edge, F64(seen) / F64(places))
+      and is_about(result.two_edges, pairs(seen) / pairs(places))
   }
 
   Scales {
-    one_edge: scale_for_one_edge(seen, budget),
-    two_edges: scale_for_two_edges(seen, budget),
+    one_edge: scale_for_one_edge(seen, places),
+    two_edges: scale_for_two_edges(seen, places),
   }
 }
 
 // One over the chance that a given earlier edge is in the sample.
-pub fn scale_for_one_edge(seen: Int, budget: Budget) -> Scale {
-  claim if seen <= budget { result == 1.0 } else { is_about(result, F64(seen) / F64(budget)) }
+pub fn scale_for_one_edge(seen: Int, places: Budget) -> Scale {
+  claim if seen <= places { result == 1.0 } else { is_about(result, F64(seen) / F64(places)) }
 
-  if seen <= budget { 1.0 } else { inverse_chance(budget, seen) }
+  if seen <= places { 1.0 } else { inverse_chance(places, seen) }
 }
 
 // One over the chance that two given earlier edges are both in the sample.
-pub fn scale_for_two_edges(seen: Int, budget: Budget) -> Scale {
-  claim if seen <= budget { result == 1.0 } else { is_about(result, pairs(seen) / pairs(budget)) }
+pub fn scale_for_two_edges(seen: Int, places: Budget) -> Scale {
+  claim if seen <= places { result == 1.0 } else { is_about(result, pairs(seen) / pairs(places)) }
 
-  if seen <= budget { return 1.0 }
-  inverse_chance(budget, seen) * inverse_chance(budget - 1, seen - 1)
+  if seen <= places { return 1.0 }
+  inverse_chance(places, seen) * inverse_chance(places - 1, seen - 1)
 }
 
 // This is all / kept, in a form that plainly can't round to less than 1.

@@ -1,5 +1,7 @@
-// The edges that have been kept, in numbered slots, with an index from each node to its neighbors.
-// The first slots have the held edges, which never leave, and the rest have the ordinary ones.
+// The edges that have been kept, with an index from each node to its neighbors.
+//
+// The held edges come first in the list, and never leave. The ordinary ones follow, in the order of
+// their places. Only this module turns a place into a position in the whole list, which is `at`.
 
 import ./graph { Edge, degree_of, is_part_of, is_simple, links, two_step_paths }
 
@@ -88,8 +90,8 @@ pub fn Sample.put_ordinary(edit self, place: Size, take edge: Edge<Node>) {
   claim if place == before.size { @edges == old @edges + [old edge] }
   claim is_part_of(@edges, old @edges + [old edge])
 
-  slot = @held_count + place
-  if slot < @edges.size { @replace(slot, edge) } else { @push(edge) }
+  at = @held_count + place
+  if at < @edges.size { @replace(at, edge) } else { @push(edge) }
 }
 
 // The same, and then holds it.
@@ -106,14 +108,14 @@ pub fn Sample.put_held(edit self, place: Size, take edge: Edge<Node>) {
 
   @put_ordinary(place, edge)
 
-  slot = @held_count + place
-  prove slot < @edges.size  // So this never panics, which an importer's release can't see.
-  if slot >= @edges.size { panic("the edge has just been put in that slot") }
-  @hold(slot)
+  at = @held_count + place
+  prove at < @edges.size  // So this never panics, which an importer's release can't see.
+  if at >= @edges.size { panic("the edge has just been put in that place") }
+  @hold(at)
 }
 
-// Puts an edge in a new slot.
-pub fn Sample.push(edit self, take edge: Edge<Node>) {
+// Puts an edge after all the others.
+fn Sample.push(edit self, take edge: Edge<Node>) {
   proved require edge.a != edge.b and not links(@edges, edge.a, edge.b)
   claim @edges == old @edges + [old edge] and @held_count == old @held_count
 
@@ -122,12 +124,12 @@ pub fn Sample.push(edit self, take edge: Edge<Node>) {
   @edges.push(edge)
 }
 
-// Puts an edge in a slot, and evicts the ordinary one that was there.
-pub fn Sample.replace(edit self, slot: Size, take edge: Edge<Node>) {
-  require slot < @edges.size
-  proved require slot >= @held_count
+// Evicts an ordinary edge, and puts another where it was.
+fn Sample.replace(edit self, at: Size, take edge: Edge<Node>) {
+  require at < @edges.size
+  proved require at >= @held_count
   proved require edge.a != edge.b and not links(@edges, edge.a, edge.b)
-  claim @edges == (old @edges).with_item_at(slot, old edge) and @held_count == old @held_count
+  claim @edges == (old @edges).with_item_at(at, old edge) and @held_count == old @held_count
 
   // Trims are a sample's worth of evictions apart. Fewer would hold on to memory, and more would
   // slow every eviction down.
@@ -137,14 +139,14 @@ pub fn Sample.replace(edit self, slot: Size, take edge: Edge<Node>) {
     trim called and @evictions_since_trim == 0
   }
 
-  // It's safe to unlist the evicted edge, since no other slot holds the same link.
-  proof graph.links_after_replacing(@edges, slot, edge)
-  evicted = @edges[slot]
+  // It's safe to unlist the evicted edge, since no other edge joins the same nodes.
+  proof graph.links_after_replacing(@edges, at, edge)
+  evicted = @edges[at]
   unlist(edit @neighbors, evicted.a, evicted.b)
   unlist(edit @neighbors, evicted.b, evicted.a)
   list(edit @neighbors, edge.a, edge.b)
   list(edit @neighbors, edge.b, edge.a)
-  @edges[slot] = edge
+  @edges[at] = edge
 
   // A trim visits the whole sample, so at this rate it adds a constant cost to each eviction.
   if @evictions_since_trim < @edges.size {
@@ -155,17 +157,17 @@ pub fn Sample.replace(edit self, slot: Size, take edge: Edge<Node>) {
   }
 }
 
-// Holds the ordinary edge that's in a slot, by swapping it with the first ordinary one.
-pub fn Sample.hold(edit self, slot: Size) {
-  require @held_count <= slot < @edges.size
-  claim @edges == (old @edges).swapped(old @held_count, slot)
-  claim @held() == (old self).held() + [(old @edges)[slot]]
-  claim is_permutation(@ordinary(), (old self).ordinary().without(slot - old @held_count))
+// Holds an ordinary edge, by swapping it with the first ordinary one.
+fn Sample.hold(edit self, at: Size) {
+  require @held_count <= at < @edges.size
+  claim @edges == (old @edges).swapped(old @held_count, at)
+  claim @held() == (old self).held() + [(old @edges)[at]]
+  claim is_permutation(@ordinary(), (old self).ordinary().without(at - old @held_count))
 
-  edge = @edges[slot]
+  edge = @edges[at]
   list(edit @held_neighbors, edge.a, edge.b)
   list(edit @held_neighbors, edge.b, edge.a)
-  @edges.swap(@held_count, slot)
+  @edges.swap(@held_count, at)
   @held_count += 1
 }
 

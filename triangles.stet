@@ -16,7 +16,7 @@ import ./graph {
   triangles_in, two_step_paths, wedges_in,
 }
 import ./periods { Periods }
-import ./reservoir { Draw, Scales, choose_held_slot, choose_slot, scales_after }
+import ./reservoir { Draw, Scales, choose_held_place, choose_place, scales_after }
 import ./sample { Sample }
 import ./watch {
   counted_in_mean, is_under_allowance, mean_clustering, record_corners, record_end, uncapped_total,
@@ -111,7 +111,7 @@ pub type Estimator<Node: Key + Copy + Owned> {
     if @watched.has(node) { has_first_edges(@sample.held(), @stream, node, @allowance) }
   }
 
-  // No more are held than the allowances that have been used, so two slots are always left.
+  // No more are held than the allowances that have been used, so two places are always left.
   claim @sample.held_count <= allowance_used(@stream, @watched.keys(), @allowance)
   claim @allowance >= 0 and @allowance * @watched.size <= @budget - 2
 
@@ -238,8 +238,8 @@ pub fn Estimator.add(edit self, a: Node, b: Node, random: F64) fails Refusal {
   // were kept. After a late raise, that also depends on when they arrived, which is only tested.
   spec is_uniform = not (old @periods).has_late_raise()
   spec seen = (old self).ordinary_share().0
-  spec slots = (old self).ordinary_share().1
-  spec fair_scales = scales_after(seen, slots)
+  spec places = (old self).ordinary_share().1
+  spec fair_scales = scales_after(seen, places)
   claim if succeeds and is_uniform {
     has_gained(@triangles, old @triangles, closed_in(old @sample, a, b, a), fair_scales)
   }
@@ -268,11 +268,11 @@ pub fn Estimator.add(edit self, a: Node, b: Node, random: F64) fails Refusal {
     @sample.held() == (old @sample).held() + if must_hold { [Edge { a, b }] } else { [] }
   }
 
-  // An ordinary edge takes the slot that its random number chooses, if any, and no other changes.
+  // An ordinary edge takes the place that its random number chooses, if any, and no other changes.
   claim if succeeds and not must_hold {
     before = (old @sample).ordinary()
-    @sample.ordinary() == match choose_slot(seen, slots, random) {
-      some(slot) if slot < before.size => before.with_item_at(slot, Edge { a, b })
+    @sample.ordinary() == match choose_place(seen, places, random) {
+      some(place) if place < before.size => before.with_item_at(place, Edge { a, b })
       some(_) => before + [Edge { a, b }]
       none => before
     }
@@ -281,10 +281,10 @@ pub fn Estimator.add(edit self, a: Node, b: Node, random: F64) fails Refusal {
   // A held edge evicts the ordinary one that its random number chooses, if the sample is full.
   claim if succeeds and must_hold {
     before = (old @sample).ordinary()
-    slot = choose_held_slot(seen, slots, random)
+    place = choose_held_place(seen, places, random)
     is_permutation(
       @sample.ordinary(),
-      if slot < before.size { before.without(slot) } else { before },
+      if place < before.size { before.without(place) } else { before },
     )
   }
 
@@ -327,13 +327,13 @@ pub fn Estimator.add(edit self, a: Node, b: Node, random: F64) fails Refusal {
 
   // This comes after the counting, since it may evict a side of one of those triangles.
   if is_held {
-    slot = choose_held_slot(ordinary_seen, ordinary_budget, draw)
-    @periods.vacate(@sample, slot)
-    @sample.put_held(slot, Edge { a, b })
-  } else if choose_slot(ordinary_seen, ordinary_budget, draw) is some(slot) {
-    @periods.vacate(@sample, slot)
+    place = choose_held_place(ordinary_seen, ordinary_budget, draw)
+    @periods.vacate(@sample, place)
+    @sample.put_held(place, Edge { a, b })
+  } else if choose_place(ordinary_seen, ordinary_budget, draw) is some(place) {
+    @periods.vacate(@sample, place)
     @periods.record(a, b)
-    @sample.put_ordinary(slot, Edge { a, b })
+    @sample.put_ordinary(place, Edge { a, b })
   }
 
   proof graph.first_edges_after(
@@ -353,8 +353,8 @@ pub fn Estimator.add(edit self, a: Node, b: Node, random: F64) fails Refusal {
   @stream = proof_only(@stream + [Edge { a, b }])
 
   // The next edges will have to compete again, so they won't have the same chance as these.
-  took_last_slot = ordinary_seen == ordinary_budget - 1
-  if took_last_slot and @periods.has_late_raise() {
+  took_last_place = ordinary_seen == ordinary_budget - 1
+  if took_last_place and @periods.has_late_raise() {
     @periods.begin(@edges_seen, usual, @usual_scales())
   }
 }
@@ -394,8 +394,9 @@ fn Estimator.usual_scales(self) -> Scales {
   scales_after(seen, budget)
 }
 
-// How many ordinary edges have competed for the slots, and how much of the budget is left for them.
-// While there's room, any that were lost before a raise are left out, so that new ones are kept.
+// How many ordinary edges have competed for the places, and how much of the budget is left for
+// them. While there's room, any that were lost before a raise are left out, so that new ones are
+// kept.
 fn Estimator.ordinary_share(self) -> (Size, Budget) {
   spec has_room = @sample.edges.size < @budget
   claim result.0
@@ -407,7 +408,7 @@ fn Estimator.ordinary_share(self) -> (Size, Budget) {
 
   edges = if @sample.edges.size < @budget { @sample.edges.size } else { @edges_seen }
   seen = Size.of(edges - @sample.held_count) else panic("a held edge has been accepted")
-  budget = Budget.of(@budget - @sample.held_count) else panic("the allowance leaves two slots")
+  budget = Budget.of(@budget - @sample.held_count) else panic("the allowance leaves two places")
   (seen, budget)
 }
 

@@ -75,7 +75,7 @@ test "counts are exact while the edges fit, whether or not the allowance is used
   expect estimator.watched[node].triangles.estimate() == if node == 1 { 3.0 } else { 0.0 }
 }
 
-test "an allowance has to leave two slots, however large the numbers are" {
+test "an allowance has to leave two places, however large the numbers are" {
   most = Int.max_value()
   expect after([], 5, [1, 2], allowance: 1) succeeds
   expect after([], 5, [1, 2], allowance: 2) fails :too_large

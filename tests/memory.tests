@@ -10,9 +10,9 @@ const budget = 2000
 // A sample of that size needs less than half of this.
 const limits = tasks.Limits { memory: 3 << 20 }
 
-// Adds an edge with a random number that puts it in the given slot, if the sample is full.
-fn add_at(edit estimator: Estimator<Int>, slot: Int, a: Int, b: Int) {
-  estimator.add(a, b, (F64(slot) + 0.5) / F64(estimator.edges_seen + 1))
+// Adds an edge with a random number that puts it in the given place, if the sample is full.
+fn add_at(edit estimator: Estimator<Int>, place: Int, a: Int, b: Int) {
+  estimator.add(a, b, (F64(place) + 0.5) / F64(estimator.edges_seen + 1))
 }
 
 // If each hub kept the room that it once needed, this would take over 16 MB.
@@ -24,7 +24,7 @@ test "a hub that fades from the sample gives its memory back" {
 
     // Each hub takes over the whole sample, but for one edge of each hub before it.
     for hub in 1..hubs {
-      for slot in hub..budget { add_at(edit estimator, slot, hub, -slot) }
+      for place in hub..budget { add_at(edit estimator, place, hub, -place) }
     }
 
     Set.of(estimator.sampled_edges().map(edge => edge.a)).size

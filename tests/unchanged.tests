@@ -32,6 +32,6 @@ test "without an allowance, the same random numbers give the answers that they a
   expect estimator.watched[0].triangles.estimate() == 1284.7513266443702
   expect estimator.watched[59].triangles.estimate() == 2582.5047045707925
 
-  first_slots = estimator.sampled_edges()[..4].map(edge => (edge.a, edge.b))
-  expect first_slots == [(19, 48), (24, 29), (5, 27), (28, 42)]
+  first_edges = estimator.sampled_edges()[..4].map(edge => (edge.a, edge.b))
+  expect first_edges == [(19, 48), (24, 29), (5, 27), (28, 42)]
 }
