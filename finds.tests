@@ -4,9 +4,9 @@ import ./graph { Edge }
 // neither to 6.
 fn partly_held() -> Sample<Int> {
   var sample = Sample<Int>.new()
-  for (a, b) in [(1, 3), (3, 2), (4, 1), (2, 5)] { sample.put_held(0, Edge { a, b }) }
+  for (a, b) in [(1, 3), (3, 2), (4, 1), (2, 5)] { _ = sample.put_held(0, Edge { a, b }) }
   for place, (a, b) in [(2, 4), (1, 5), (1, 6), (2, 6), (1, 7)] {
-    sample.put_ordinary(place, Edge { a, b })
+    _ = sample.put_ordinary(place, Edge { a, b })
   }
 
   sample

@@ -36,16 +36,27 @@ pub fn Periods.new() -> Periods<Node> {
 
 pub fn Periods.has_late_raise(self) -> Bool { @now.start > 0 }
 
-// Starts a period after `start` edges, where the usual scales jump though no edge's chance does.
-pub fn Periods.begin(edit self, start: Size, before: Scales, after: Scales) {
+// Starts a period in which every edge is kept. The usual scales fall from these to 1, though no
+// sampled edge's chance changes.
+pub fn Periods.note_late_raise(edit self, edges_seen: Size, usual: Scales) {
   @now = Period {
-    start,
-    one_edge: @now.one_edge * before.one_edge / after.one_edge,
-    two_edges: @now.two_edges * before.two_edges / after.two_edges,
+    start: edges_seen,
+    one_edge: @now.one_edge * usual.one_edge,
+    two_edges: @now.two_edges * usual.two_edges,
   }
 }
 
-// Notes that an ordinary edge is entering the sample.
+// Ends any such period, since edges have to compete again. The usual scales jump from 1 to these.
+pub fn Periods.note_full(edit self, edges_seen: Size, usual: Scales) {
+  if not @has_late_raise() { return }
+  @now = Period {
+    start: edges_seen,
+    one_edge: @now.one_edge / usual.one_edge,
+    two_edges: @now.two_edges / usual.two_edges,
+  }
+}
+
+// Notes that an ordinary edge has entered the sample.
 pub fn Periods.record(edit self, a: Node, b: Node) {
   claim @has_late_raise() == (old self).has_late_raise()
 
@@ -55,12 +66,11 @@ pub fn Periods.record(edit self, a: Node, b: Node) {
   change_tally(edit @tallies, b, 1, @now)
 }
 
-// Forgets the ordinary edge that's about to be evicted from a place, unless that place is free.
-pub fn Periods.vacate(edit self, sample: Sample<Node>, place: Size) {
+// Notes that an ordinary edge has left the sample.
+pub fn Periods.forget(edit self, evicted: Edge<Node>) {
   claim @has_late_raise() == (old self).has_late_raise()
 
   if not @has_late_raise() { return }
-  evicted = sample.edges.get(sample.held_count + place) else return
   period = @arrivals.swap_remove(evicted) else return
   change_tally(edit @tallies, evicted.a, -1, period)
   change_tally(edit @tallies, evicted.b, -1, period)

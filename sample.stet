@@ -78,40 +78,45 @@ pub fn Sample.common_neighbors(self, a: Node, b: Node) -> List<Node> {
   if of_a.size <= of_b.size { in_both(of_a, of_b) } else { in_both(of_b, of_a) }
 }
 
-// Puts an edge at a place among the ordinary ones, which is either after them or evicts one.
-pub fn Sample.put_ordinary(edit self, place: Size, take edge: Edge<Node>) {
+// Puts an edge in a place, and returns the one that it evicts, unless the place was free.
+pub fn Sample.put_ordinary(edit self, place: Size, take edge: Edge<Node>) -> Edge<Node>? {
   proved require place <= @ordinary().size
   proved require edge.a != edge.b and not links(@edges, edge.a, edge.b)
   claim @held() == (old self).held() and @held_count == old @held_count
 
   spec before = (old self).ordinary()
+  claim result == before.get(place)
   claim @ordinary()
     == if place < before.size { before.with_item_at(place, old edge) } else { before + [old edge] }
   claim if place == before.size { @edges == old @edges + [old edge] }
   claim is_part_of(@edges, old @edges + [old edge])
 
   at = @held_count + place
-  if at < @edges.size { @replace(at, edge) } else { @push(edge) }
+  if at < @edges.size { return @replace(at, edge) }
+  @push(edge)
+  none
 }
 
 // The same, and then holds it.
-pub fn Sample.put_held(edit self, place: Size, take edge: Edge<Node>) {
+pub fn Sample.put_held(edit self, place: Size, take edge: Edge<Node>) -> Edge<Node>? {
   proved require place <= @ordinary().size
   proved require edge.a != edge.b and not links(@edges, edge.a, edge.b)
   claim @held() == (old self).held() + [old edge]
 
   spec before = (old self).ordinary()
+  claim result == before.get(place)
   spec survivors = if place < before.size { before.without(place) } else { before }
   claim is_permutation(@ordinary(), survivors)
   claim if place == before.size { is_permutation(@edges, old @edges + [old edge]) }
   claim is_part_of(@edges, old @edges + [old edge])
 
-  @put_ordinary(place, edge)
+  evicted = @put_ordinary(place, edge)
 
   at = @held_count + place
   prove at < @edges.size  // So this never panics, which an importer's release can't see.
   if at >= @edges.size { panic("the edge has just been put in that place") }
   @hold(at)
+  evicted
 }
 
 // Puts an edge after all the others.
@@ -124,12 +129,13 @@ fn Sample.push(edit self, take edge: Edge<Node>) {
   @edges.push(edge)
 }
 
-// Evicts an ordinary edge, and puts another where it was.
-fn Sample.replace(edit self, at: Size, take edge: Edge<Node>) {
+// Evicts and returns an ordinary edge, and puts another where it was.
+fn Sample.replace(edit self, at: Size, take edge: Edge<Node>) -> Edge<Node> {
   require at < @edges.size
   proved require at >= @held_count
   proved require edge.a != edge.b and not links(@edges, edge.a, edge.b)
   claim @edges == (old @edges).with_item_at(at, old edge) and @held_count == old @held_count
+  claim result == (old @edges)[at]
 
   // Trims are a sample's worth of evictions apart. Fewer would hold on to memory, and more would
   // slow every eviction down.
@@ -141,12 +147,11 @@ fn Sample.replace(edit self, at: Size, take edge: Edge<Node>) {
 
   // It's safe to unlist the evicted edge, since no other edge joins the same nodes.
   proof graph.links_after_replacing(@edges, at, edge)
-  evicted = @edges[at]
-  unlist(edit @neighbors, evicted.a, evicted.b)
-  unlist(edit @neighbors, evicted.b, evicted.a)
+  unlist(edit @neighbors, @edges[at].a, @edges[at].b)
+  unlist(edit @neighbors, @edges[at].b, @edges[at].a)
   list(edit @neighbors, edge.a, edge.b)
   list(edit @neighbors, edge.b, edge.a)
-  @edges[at] = edge
+  evicted = replace(edit @edges[at], edge)
 
   // A trim visits the whole sample, so at this rate it adds a constant cost to each eviction.
   if @evictions_since_trim < @edges.size {
@@ -155,6 +160,8 @@ fn Sample.replace(edit self, at: Size, take edge: Edge<Node>) {
     trim(edit @neighbors)
     @evictions_since_trim = 0
   }
+
+  evicted
 }
 
 // Holds an ordinary edge, by swapping it with the first ordinary one.

@@ -15,7 +15,7 @@ test "an edge is found from either end" {
 
 test "an evicted edge is gone, and so is a node that has no other" {
   var sample = sample_of([(1, 2), (2, 3)])
-  sample.replace(0, Edge { a: 3, b: 4 })
+  expect sample.replace(0, Edge { a: 3, b: 4 }) == Edge { a: 1, b: 2 }
   expect sample.has(4, 3) and sample.has(2, 3)
   expect not sample.has(1, 2) and not sample.has(2, 1)
   expect sample.neighbors.keys().sorted() == [2, 3, 4]
@@ -37,4 +37,12 @@ test "a held edge moves ahead of the ordinary ones, and is still in the sample" 
   expect not sample.holds(2, 3) and not sample.holds(7, 3)
   expect [2, 3, 4].map(node => sample.held_degree(node)) == [0, 1, 2]
   expect sample.degree(3) == 2
+}
+
+test "places don't count held edges, and a put returns the edge that it evicts" {
+  var sample = sample_of([(1, 2)])
+  expect sample.put_held(1, Edge { a: 3, b: 4 }) is none
+  expect sample.put_ordinary(1, Edge { a: 5, b: 6 }) is none
+  expect sample.put_ordinary(0, Edge { a: 7, b: 8 }) == Edge { a: 1, b: 2 }
+  expect sample.put_held(1, Edge { a: 9, b: 10 }) == Edge { a: 5, b: 6 }
 }

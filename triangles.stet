@@ -15,9 +15,8 @@ import ./graph {
   allowance_used, closed_at, degree_of, has_first_edges, is_part_of, links, triangles_at,
   triangles_in, two_step_paths, wedges_in,
 }
-import ./periods { Periods }
-import ./reservoir { Draw, Scales, choose_held_place, choose_place, scales_after }
-import ./sample { Sample }
+import ./reservoir { Draw, scales_after }
+import ./sampler { Sampler }
 import ./watch {
   counted_in_mean, is_under_allowance, mean_clustering, record_corners, record_end, uncapped_total,
   without_repeats,
@@ -90,33 +89,28 @@ pub type Estimator<Node: Key + Copy + Owned> {
   // Each node on the watch list, in the list's order.
   pub readonly watched: Map<Node, NodeStats>,
 
-  sample: Sample<Node>,
-
-  // What the scales need after a late raise, which is one that comes after an edge has been lost.
-  periods: Periods<Node>,
+  sampler: Sampler<Node>,
 
   // Every edge that has been accepted. It's only for the claims, and takes no memory.
   stream: ProofOnly<List<Edge<Node>>>,
 }
-  // The sample never exceeds its budget. It fills it, though that takes longer after a late raise.
-  claim @sample.edges.size <= min(@edges_seen, @budget)
-  claim if @periods.has_late_raise() {
-    @edges_seen > @budget + 1
-  } else {
-    @sample.edges.size == min(@edges_seen, @budget)
-  }
+  // Callers read these two as fields, so they're repeated from the sampler.
+  claim @budget == @sampler.budget and @edges_seen == @sampler.edges_seen
+  claim if @sampler.periods.has_late_raise() { @edges_seen > @budget + 1 }
 
   // A watched node's first edges, up to the allowance, are held however long the stream is.
   claim every node: Node {
-    if @watched.has(node) { has_first_edges(@sample.held(), @stream, node, @allowance) }
+    if @watched.has(node) {
+      has_first_edges(@sampler.sample.held(), @stream, node, @allowance)
+    }
   }
 
   // No more are held than the allowances that have been used, so two places are always left.
-  claim @sample.held_count <= allowance_used(@stream, @watched.keys(), @allowance)
+  claim @sampler.sample.held_count <= allowance_used(@stream, @watched.keys(), @allowance)
   claim @allowance >= 0 and @allowance * @watched.size <= @budget - 2
 
   // While every edge fits, every edge is kept, and all the counts are exact.
-  claim if @edges_seen <= @budget { is_permutation(@sample.edges, @stream) }
+  claim if @edges_seen <= @budget { is_permutation(@sampler.sample.edges, @stream) }
   claim if @edges_seen <= @budget + 1 { @triangles.is_exactly(triangles_in(@stream)) }
   claim if @edges_seen <= @budget + 1 { @wedges.is_exactly(wedges_in(@stream)) }
   claim if @edges_seen <= @budget + 1 {
@@ -133,7 +127,7 @@ pub type Estimator<Node: Key + Copy + Owned> {
   }
 
   // Nothing is ever found that isn't there, and a network without triangles isn't said to have any.
-  claim is_part_of(@sample.edges, @stream)
+  claim is_part_of(@sampler.sample.edges, @stream)
   claim @triangles.found <= triangles_in(@stream)
   claim @wedges.found <= wedges_in(@stream)
   claim every node: Node {
@@ -155,13 +149,7 @@ pub fn Estimator.new(budget: Budget, watch_list: [Node] = []) -> Estimator<Node>
     watched[node] = NodeStats {}
   }
 
-  Estimator {
-    budget,
-    watched,
-    sample: Sample.new(),
-    periods: Periods.new(),
-    stream: proof_only([]),
-  }
+  Estimator { budget, watched, sampler: Sampler.new(budget), stream: proof_only([]) }
 }
 
 // Makes an estimator that spends part of its budget on holding each watched node's first edges.
@@ -195,17 +183,13 @@ pub fn Estimator.with_allowance(
 // keep it. Each edge should be added once, with a fresh random number that's uniform in
 // 0 <= random < 1. A repeat is only noticed while its first copy is in the sample.
 pub fn Estimator.add(edit self, a: Node, b: Node, random: F64) fails Refusal {
-  claim fails == (a == b or not (0.0 <= random < 1.0) or links(old @sample.edges, a, b))
+  claim fails == (a == b or not (0.0 <= random < 1.0) or links(old @sampler.sample.edges, a, b))
   claim if fails { identical(self, old self) } else { @edges_seen == old @edges_seen + 1 }
   claim if succeeds { @stream == old @stream + [Edge { a, b }] }
   claim @budget == old @budget and @allowance == old @allowance
   claim every node: Node { @watched.has(node) == (old @watched).has(node) }
   claim @watched.keys() == (old @watched).keys()
-  claim if succeeds {
-    @sample.edges.size == min(old @sample.edges.size + 1, @budget)
-  }
-
-  claim @periods.has_late_raise() == (old @periods).has_late_raise()
+  claim @sampler.periods.has_late_raise() == (old @sampler.periods).has_late_raise()
 
   // A refusal names the first of the edge's faults.
   claim if a == b {
@@ -219,73 +203,56 @@ pub fn Estimator.add(edit self, a: Node, b: Node, random: F64) fails Refusal {
   // Whatever the random number is, the edge counts every triangle that it closes in the sample as
   // that was when it arrived.
   claim if succeeds {
-    @triangles.found == old @triangles.found + two_step_paths(old @sample.edges, a, b)
+    @triangles.found == old @triangles.found + two_step_paths(old @sampler.sample.edges, a, b)
   }
 
   claim every node: Node {
     if succeeds and (old @watched).get(node) is some(before) {
       @watched[node].triangles.found
-        == before.triangles.found + closed_at(old @sample.edges, a, b, node)
+        == before.triangles.found + closed_at(old @sampler.sample.edges, a, b, node)
     }
   }
 
   claim if succeeds {
     @wedges.found
-      == old @wedges.found + degree_of(old @sample.edges, a) + degree_of(old @sample.edges, b)
+      == old @wedges.found
+        + degree_of(old @sampler.sample.edges, a)
+        + degree_of(old @sampler.sample.edges, b)
   }
 
   // Each of those stands for as many as it takes to make up for the chance that its ordinary sides
   // were kept. After a late raise, that also depends on when they arrived, which is only tested.
-  spec is_uniform = not (old @periods).has_late_raise()
-  spec seen = (old self).ordinary_share().0
-  spec places = (old self).ordinary_share().1
-  spec fair_scales = scales_after(seen, places)
+  spec is_uniform = not (old @sampler.periods).has_late_raise()
+  spec contest = (old @sampler).contest()
+  spec usual = scales_after(contest.seen, contest.places)
   claim if succeeds and is_uniform {
-    has_gained(@triangles, old @triangles, closed_in(old @sample, a, b, a), fair_scales)
+    has_gained(@triangles, old @triangles, closed_in(old @sampler.sample, a, b, a), usual)
   }
 
   claim every node: Node {
     if succeeds and is_uniform and (old @watched).get(node) is some(before) {
-      at_node = closed_in(old @sample, a, b, node)
-      has_gained(@watched[node].triangles, before.triangles, at_node, fair_scales)
+      at_node = closed_in(old @sampler.sample, a, b, node)
+      has_gained(@watched[node].triangles, before.triangles, at_node, usual)
     }
   }
 
   // The edge makes a wedge with each sampled edge at either end, and only that one had to be kept.
   claim if succeeds and is_uniform {
     made = Finds {
-      certain: degree_of((old @sample).held(), a) + degree_of((old @sample).held(), b),
-      one_ordinary: degree_of((old @sample).ordinary(), a) + degree_of((old @sample).ordinary(), b),
+      certain: degree_of((old @sampler.sample).held(), a)
+        + degree_of((old @sampler.sample).held(), b),
+      one_ordinary: degree_of((old @sampler.sample).ordinary(), a)
+        + degree_of((old @sampler.sample).ordinary(), b),
     }
 
-    has_gained(@wedges, old @wedges, made, fair_scales)
+    has_gained(@wedges, old @wedges, made, usual)
   }
 
   // The edge is held just if one of its ends is watched and has allowance left. No held edge
   // leaves.
   spec must_hold = (old self).has_allowance_left(a) or (old self).has_allowance_left(b)
   claim if succeeds {
-    @sample.held() == (old @sample).held() + if must_hold { [Edge { a, b }] } else { [] }
-  }
-
-  // An ordinary edge takes the place that its random number chooses, if any, and no other changes.
-  claim if succeeds and not must_hold {
-    before = (old @sample).ordinary()
-    @sample.ordinary() == match choose_place(seen, places, random) {
-      some(place) if place < before.size => before.with_item_at(place, Edge { a, b })
-      some(_) => before + [Edge { a, b }]
-      none => before
-    }
-  }
-
-  // A held edge evicts the ordinary one that its random number chooses, if the sample is full.
-  claim if succeeds and must_hold {
-    before = (old @sample).ordinary()
-    place = choose_held_place(seen, places, random)
-    is_permutation(
-      @sample.ordinary(),
-      if place < before.size { before.without(place) } else { before },
-    )
+    @sampler.has_sampled(old @sampler, Edge { a, b }, must_hold, random)
   }
 
   // No estimate ever goes down.
@@ -299,69 +266,55 @@ pub fn Estimator.add(edit self, a: Node, b: Node, random: F64) fails Refusal {
 
   if a == b { fail :self_loop }
   draw = Draw.of(random) else fail :bad_random
-  if @sample.has(a, b) { fail :repeated_edge }
+  if @sampler.sample.has(a, b) { fail :repeated_edge }
 
   is_held =
     is_under_allowance(@watched, a, @allowance) or is_under_allowance(@watched, b, @allowance)
-  (ordinary_seen, ordinary_budget) = @ordinary_share()
 
-  proof graph.part_has_no_more(@sample.edges, @stream, a, b)
-  proof graph.order_is_ignored(@sample.edges, @stream, a, b)
-  corners = @sample.common_neighbors(a, b)
-  closed = triangles_closed(@sample, a, b, corners)
-  usual = scales_after(ordinary_seen, ordinary_budget)
-  scales = @periods.triangle_scales(@sample, a, b, corners, usual)
+  proof graph.part_has_no_more(@sampler.sample.edges, @stream, a, b)
+  proof graph.order_is_ignored(@sampler.sample.edges, @stream, a, b)
+  corners = @sampler.sample.common_neighbors(a, b)
+  closed = triangles_closed(@sampler.sample, a, b, corners)
+  usual = @sampler.usual_scales()
+  scales = @sampler.periods.triangle_scales(@sampler.sample, a, b, corners, usual)
   @triangles = with_finds(@triangles, closed, scales)
   record_end(edit @watched, a, closed, scales)
   record_end(edit @watched, b, closed, scales)
   if corners.size > 0 {
-    record_corners(edit @watched, @sample, @periods, a, b, corners, usual)
+    record_corners(edit @watched, @sampler.sample, @sampler.periods, a, b, corners, usual)
   }
 
   // Leaving the other nodes alone is the same as adding no triangles to them.
   prove every same: Count { has_gained(same, same, Finds {}, scales) }
 
   // Wedges come from the sample too, since an exact count would need every node's degree.
-  wedges = wedges_made(@sample, a, b)
-  @wedges = with_finds(@wedges, wedges, @periods.wedge_scales(a, b, wedges.one_ordinary, usual))
+  wedges = wedges_made(@sampler.sample, a, b)
+  @wedges =
+    with_finds(@wedges, wedges, @sampler.periods.wedge_scales(a, b, wedges.one_ordinary, usual))
 
   // This comes after the counting, since it may evict a side of one of those triangles.
-  if is_held {
-    place = choose_held_place(ordinary_seen, ordinary_budget, draw)
-    @periods.vacate(@sample, place)
-    @sample.put_held(place, Edge { a, b })
-  } else if choose_place(ordinary_seen, ordinary_budget, draw) is some(place) {
-    @periods.vacate(@sample, place)
-    @periods.record(a, b)
-    @sample.put_ordinary(place, Edge { a, b })
-  }
+  @sampler.offer(a, b, is_held, draw)
 
   proof graph.first_edges_after(
-    (old @sample).held(),
-    @sample.held(),
+    (old @sampler.sample).held(),
+    @sampler.sample.held(),
     @stream,
     Edge { a, b },
     @allowance,
   )
   prove if @edges_seen < @budget {
-    is_permutation(@sample.edges, old @sample.edges + [Edge { a, b }])
+    is_permutation(@sampler.sample.edges, old @sampler.sample.edges + [Edge { a, b }])
   }
 
-  proof graph.kept_after(old @sample.edges, @sample.edges, @stream, Edge { a, b })
+  proof graph.kept_after(old @sampler.sample.edges, @sampler.sample.edges, @stream, Edge { a, b })
   proof graph.allowance_used_after(@stream, Edge { a, b }, @watched.keys(), @allowance)
   @edges_seen += 1
   @stream = proof_only(@stream + [Edge { a, b }])
-
-  // The next edges will have to compete again, so they won't have the same chance as these.
-  took_last_place = ordinary_seen == ordinary_budget - 1
-  if took_last_place and @periods.has_late_raise() {
-    @periods.begin(@edges_seen, usual, @usual_scales())
-  }
 }
 
 // Lets the sample grow to a new budget. The room takes no memory until it's used.
 pub fn Estimator.raise_budget(edit self, budget: Int) fails BadBudget {
-  spec is_late = budget > old @budget and old @sample.edges.size < old @edges_seen
+  spec is_late = budget > old @budget and old @sampler.sample.edges.size < old @edges_seen
   claim if budget < old @budget {
     fails :lower
   } else if is_late and old @edges_seen <= budget + 1 {
@@ -373,43 +326,16 @@ pub fn Estimator.raise_budget(edit self, budget: Int) fails BadBudget {
   claim if fails or budget == old @budget { identical(self, old self) }
 
   // No count, degree or edge changes, and nor does the watch list or the allowance.
-  claim identical(self, Estimator { ..old self, budget: @budget, periods: @periods })
-  claim if not is_late { identical(@periods, old @periods) }
+  claim identical(self, Estimator { ..old self, budget: @budget, sampler: @sampler })
+  claim identical(@sampler.sample, old @sampler.sample)
+  claim if not is_late { identical(@sampler.periods, old @sampler.periods) }
 
   if budget < @budget { fail :lower }
   if budget == @budget { return }
+  if @sampler.has_lost_an_edge() and @edges_seen - 1 <= budget { fail :ahead_of_stream }
 
-  has_lost_an_edge = @sample.edges.size < @edges_seen
-  if has_lost_an_edge and @edges_seen - 1 <= budget { fail :ahead_of_stream }
-  if has_lost_an_edge {
-    // While there's room, the usual scales are 1.
-    @periods.begin(@edges_seen, @usual_scales(), Scales { one_edge: 1.0, two_edges: 1.0 })
-  }
-
+  @sampler.raise_budget(budget)
   @budget = budget
-}
-
-fn Estimator.usual_scales(self) -> Scales {
-  (seen, budget) = @ordinary_share()
-  scales_after(seen, budget)
-}
-
-// How many ordinary edges have competed for the places, and how much of the budget is left for
-// them. While there's room, any that were lost before a raise are left out, so that new ones are
-// kept.
-fn Estimator.ordinary_share(self) -> (Size, Budget) {
-  spec has_room = @sample.edges.size < @budget
-  claim result.0
-    == if has_room { @sample.ordinary().size } else { @edges_seen - @sample.held_count }
-  claim if not @periods.has_late_raise() { result.0 == @edges_seen - @sample.held_count }
-  claim result.1 == @budget - @sample.held_count
-  claim min(result.0, result.1) == @sample.edges.size - @sample.held_count
-  claim never panics
-
-  edges = if @sample.edges.size < @budget { @sample.edges.size } else { @edges_seen }
-  seen = Size.of(edges - @sample.held_count) else panic("a held edge has been accepted")
-  budget = Budget.of(@budget - @sample.held_count) else panic("the allowance leaves two places")
-  (seen, budget)
 }
 
 spec fn Estimator.has_allowance_left(self, node: Node) -> Bool {
@@ -452,23 +378,23 @@ pub fn Estimator.is_exact(self) -> Bool {
 
 // How many of the sampled edges are held. One between two watched nodes counts once.
 pub fn Estimator.edges_held(self) -> Size {
-  claim result == @sample.held().size
+  claim result == @sampler.sample.held().size
 
-  @sample.held_count
+  @sampler.sample.held_count
 }
 
 // How many of a node's edges are held. That includes any that were held for their other end, so it
 // can be more than the allowance.
 pub fn Estimator.held_degree(self, node: Node) -> Size {
-  claim result == degree_of(@sample.held(), node)
+  claim result == degree_of(@sampler.sample.held(), node)
 
-  @sample.held_degree(node)
+  @sampler.sample.held_degree(node)
 }
 
 // The edges that are in the sample now, held or not, in no particular order.
 pub fn Estimator.sampled_edges(self) -> [Edge<Node>] {
-  claim result == @sample.edges and result.size <= @budget
-  claim if not @periods.has_late_raise() { result.size == min(@edges_seen, @budget) }
+  claim result == @sampler.sample.edges and result.size <= @budget
+  claim if not @sampler.periods.has_late_raise() { result.size == min(@edges_seen, @budget) }
 
-  @sample.edges
+  @sampler.sample.edges
 }

@@ -58,7 +58,7 @@ test "a refused edge changes nothing" {
 
   expect estimator.budget == before.budget and estimator.edges_seen == before.edges_seen
   expect estimator.triangles == before.triangles and estimator.wedges == before.wedges
-  expect estimator.watched == before.watched and estimator.sample == before.sample
+  expect estimator.watched == before.watched and estimator.sampler == before.sampler
 }
 
 test "a refusal names a self-loop before a bad random number, and that before a repeat" {
