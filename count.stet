@@ -16,6 +16,9 @@ pub type Count {
 // Some triangles or wedges that were found, by how many of their earlier sides are ordinary edges.
 pub data Finds { certain: Int = 0, one_ordinary: Int = 0, two_ordinary: Int = 0 }
 
+// Some finds, with how many of the whole stream's each stands for.
+pub data ScaledFinds { finds: Finds, scales: Scales }
+
 pub fn Count.zero() -> Count { Count { found: 0, missed: 0.0 } }
 
 // An estimate of how many there are in the whole stream.
@@ -28,14 +31,15 @@ pub fn Count.estimate(self) -> F64 {
 }
 
 // Returns the count after some more are found, each scaled for the chance that its sides were kept.
-pub inline fn with_finds(count: Count, more: Finds, scales: Scales) -> Count {
-  proved require more.none_is_negative()
-  claim has_gained(result, count, more, scales)
+pub inline fn with_finds(count: Count, more: ScaledFinds) -> Count {
+  proved require more.finds.none_is_negative()
+  claim has_gained(result, count, more.finds, more.scales)
 
-  if more == Finds {} { return count }  // Most edges of a long stream find nothing.
-  with_certain = increased(count, more.certain, 1.0)
-  with_one_ordinary = increased(with_certain, more.one_ordinary, scales.one_edge)
-  increased(with_one_ordinary, more.two_ordinary, scales.two_edges)
+  ScaledFinds { finds, scales } = more
+  if finds == Finds {} { return count }  // Most edges of a long stream find nothing.
+  with_certain = increased(count, finds.certain, 1.0)
+  with_one_ordinary = increased(with_certain, finds.one_ordinary, scales.one_edge)
+  increased(with_one_ordinary, finds.two_ordinary, scales.two_edges)
 }
 
 // Returns the count after `more` are found, each of which stands for `scale` in the whole stream.
@@ -90,12 +94,6 @@ pub spec fn has_gained(after: Count, before: Count, more: Finds, scales: Scales)
     and after.missed == before.missed + missed_by_one + missed_by_two
     and after.estimate() >= before.estimate()
     and (scales.one_edge != 1.0 or scales.two_edges != 1.0 or after.missed == before.missed)
-}
-
-// The part of that which holds whatever the scales were.
-pub spec fn has_found(after: Count, before: Count, more: Finds) -> Bool {
-  after.found == before.found + more.certain + more.one_ordinary + more.two_ordinary
-    and after.estimate() >= before.estimate()
 }
 
 pub spec fn Finds.none_is_negative(self) -> Bool {

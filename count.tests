@@ -10,6 +10,7 @@ test "what's found stays exact where a float would round it" {
 
 test "a find is scaled by how many of its sides are ordinary" {
   finds = Finds { certain: 100, one_ordinary: 10, two_ordinary: 1 }
-  count = with_finds(Count.zero(), finds, Scales { one_edge: 2.0, two_edges: 6.0 })
+  scales = Scales { one_edge: 2.0, two_edges: 6.0 }
+  count = with_finds(Count.zero(), ScaledFinds { finds, scales })
   expect count.found == 111 and count.estimate() == 126.0
 }

@@ -8,7 +8,6 @@
 
 import ./graph { Edge }
 import ./reservoir { Scale, Scales }
-import ./sample { Sample }
 
 // An edge that arrives in a period is `one_edge` times as likely to be in the sample as an edge of
 // the first period is, and two of them are `two_edges` times as likely to be there together.
@@ -18,7 +17,7 @@ const first_period = Period { start: 0, one_edge: 1.0, two_edges: 1.0 }
 
 // Some edges, or pairs of them. One that's k times as likely to be in the sample as if it were of
 // the first period has a weight of 1 / k.
-data Tally { count: Int = 0, weight: F64 = 0.0 }
+pub data Tally { count: Int = 0, weight: F64 = 0.0 }
 
 // This only lists the sample's ordinary edges that arrived after the first period, so it's empty
 // unless there has been a late raise.
@@ -76,26 +75,20 @@ pub fn Periods.forget(edit self, evicted: Edge<Node>) {
   change_tally(edit @tallies, evicted.b, -1, period)
 }
 
-// The mean scales of the triangles that an edge between a and b closes at some corners.
-pub inline fn Periods.triangle_scales(
-  self,
-  sample: Sample<Node>,
-  a: Node,
-  b: Node,
-  corners: [Node],
-  usual: Scales,
-) -> Scales {
-  if not @has_late_raise() { return usual }
+// How many times as likely an ordinary edge is to be in the sample as one of the first period.
+pub inline fn Periods.likelihood(self, a: Node, b: Node) -> F64 {
+  if @has_late_raise() { @period_of(a, b).one_edge } else { 1.0 }
+}
 
-  var by_one = Tally {}, by_two = Tally {}
-  for corner in corners {
-    match (sample.holds(a, corner), sample.holds(b, corner)) {
-      (true, true) => {}
-      (true, false) => by_one.add(1, @period_of(b, corner).one_edge)
-      (false, true) => by_one.add(1, @period_of(a, corner).one_edge)
-      (false, false) => by_two.add(1, together(@period_of(a, corner), @period_of(b, corner)))
-    }
-  }
+// How many times as likely the ordinary edges from a and b to a corner are to be in the sample
+// together as two of the first period.
+pub inline fn Periods.likelihood_of_both(self, a: Node, b: Node, corner: Node) -> F64 {
+  if @has_late_raise() { together(@period_of(a, corner), @period_of(b, corner)) } else { 1.0 }
+}
+
+// The mean scales of some triangles that were found by one ordinary edge, and by two.
+pub inline fn Periods.triangle_scales(self, by_one: Tally, by_two: Tally, usual: Scales) -> Scales {
+  if not @has_late_raise() { return usual }
 
   Scales {
     one_edge: by_one.mean_scale(usual.one_edge, @now.one_edge),
@@ -120,14 +113,14 @@ fn Periods.period_of(self, a: Node, b: Node) -> Period {
   @arrivals.get(Edge { a, b }) else @arrivals.get(Edge { a: b, b: a }) else first_period
 }
 
-// How many times as likely two edges are to be in the sample together as two of the first period.
-// Once the later one has come, they differ from two of its period only in the earlier one's chance.
+// Once the later of two edges has come, they differ from two of its period only in the earlier
+// one's chance.
 fn together(x: Period, y: Period) -> F64 {
   (earlier, later) = if x.start <= y.start { (x, y) } else { (y, x) }
   later.two_edges * (earlier.one_edge / later.one_edge)
 }
 
-fn Tally.add(edit self, more: Int, likelihood: F64) {
+pub fn Tally.add(edit self, more: Int, likelihood: F64) {
   @count = @count.checked_add(more) else panic("a tally is no larger than the sample")
   @weight += F64(more) / likelihood
 }

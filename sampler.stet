@@ -28,7 +28,7 @@ pub fn Sampler.new(budget: Budget) -> Sampler<Node> {
 }
 
 // While there's room, any edges that were lost before a raise are left out, so new ones are kept.
-pub fn Sampler.contest(self) -> Contest {
+pub inline fn Sampler.contest(self) -> Contest {
   spec has_room = @sample.edges.size < @budget
   claim result.seen
     == if has_room { @sample.ordinary().size } else { @edges_seen - @sample.held_count }
@@ -45,7 +45,7 @@ pub fn Sampler.contest(self) -> Contest {
 }
 
 // The scales of a find whose ordinary sides arrived in the present period.
-pub fn Sampler.usual_scales(self) -> Scales {
+pub inline fn Sampler.usual_scales(self) -> Scales {
   Contest { seen, places } = @contest()
   scales_after(seen, places)
 }
@@ -53,7 +53,7 @@ pub fn Sampler.usual_scales(self) -> Scales {
 pub fn Sampler.has_lost_an_edge(self) -> Bool { @sample.edges.size < @edges_seen }
 
 // Keeps or drops the stream's next edge.
-pub fn Sampler.offer(edit self, a: Node, b: Node, must_hold: Bool, draw: Draw) {
+pub inline fn Sampler.offer(edit self, a: Node, b: Node, must_hold: Bool, draw: Draw) {
   proved require a != b and not links(@sample.edges, a, b)
   proved require if must_hold { @sample.held_count < @budget - 2 }
   claim @budget == old @budget and @edges_seen == old @edges_seen + 1

@@ -10,7 +10,7 @@ pub module
 must only panic explicitly
 
 import ./count { Finds, has_gained, is_capped_ratio, transitivity, with_finds }
-import ./finds { closed_in, triangles_closed, wedges_made }
+import ./finds { closed_in, made_in, triangle_through, triangles_closed, wedges_made }
 import ./graph {
   allowance_used, closed_at, degree_of, has_first_edges, is_part_of, links, triangles_at,
   triangles_in, two_step_paths, wedges_in,
@@ -238,14 +238,7 @@ pub fn Estimator.add(edit self, a: Node, b: Node, random: F64) fails Refusal {
 
   // The edge makes a wedge with each sampled edge at either end, and only that one had to be kept.
   claim if succeeds and is_uniform {
-    made = Finds {
-      certain: degree_of((old @sampler.sample).held(), a)
-        + degree_of((old @sampler.sample).held(), b),
-      one_ordinary: degree_of((old @sampler.sample).ordinary(), a)
-        + degree_of((old @sampler.sample).ordinary(), b),
-    }
-
-    has_gained(@wedges, old @wedges, made, usual)
+    has_gained(@wedges, old @wedges, made_in(old @sampler.sample, a, b), usual)
   }
 
   // The edge is held just if one of its ends is watched and has allowance left. No held edge
@@ -274,23 +267,15 @@ pub fn Estimator.add(edit self, a: Node, b: Node, random: F64) fails Refusal {
   proof graph.part_has_no_more(@sampler.sample.edges, @stream, a, b)
   proof graph.order_is_ignored(@sampler.sample.edges, @stream, a, b)
   corners = @sampler.sample.common_neighbors(a, b)
-  closed = triangles_closed(@sampler.sample, a, b, corners)
-  usual = @sampler.usual_scales()
-  scales = @sampler.periods.triangle_scales(@sampler.sample, a, b, corners, usual)
-  @triangles = with_finds(@triangles, closed, scales)
-  record_end(edit @watched, a, closed, scales)
-  record_end(edit @watched, b, closed, scales)
-  if corners.size > 0 {
-    record_corners(edit @watched, @sampler.sample, @sampler.periods, a, b, corners, usual)
-  }
+  closed = triangles_closed(@sampler, a, b, corners)
+  @triangles = with_finds(@triangles, closed)
+  @wedges = with_finds(@wedges, wedges_made(@sampler, a, b))
+  record_end(edit @watched, a, closed)
+  record_end(edit @watched, b, closed)
+  record_corners(edit @watched, corners, corner => triangle_through(@sampler, a, b, corner))
 
   // Leaving the other nodes alone is the same as adding no triangles to them.
-  prove every same: Count { has_gained(same, same, Finds {}, scales) }
-
-  // Wedges come from the sample too, since an exact count would need every node's degree.
-  wedges = wedges_made(@sampler.sample, a, b)
-  @wedges =
-    with_finds(@wedges, wedges, @sampler.periods.wedge_scales(a, b, wedges.one_ordinary, usual))
+  prove every same: Count { has_gained(same, same, Finds {}, closed.scales) }
 
   // This comes after the counting, since it may evict a side of one of those triangles.
   @sampler.offer(a, b, is_held, draw)

@@ -1,11 +1,7 @@
 // The counts that are kept for each node on the watch list.
 
-import ./count { Count, Finds, closed_share, has_found, has_gained, is_capped_ratio, with_finds }
-import ./finds { closed_in, triangle_through }
-import ./graph { links }
-import ./periods { Periods }
-import ./reservoir { Scales, pairs }
-import ./sample { Sample }
+import ./count { Count, ScaledFinds, closed_share, has_gained, is_capped_ratio, with_finds }
+import ./reservoir { pairs }
 
 pub data NodeStats {
   // How many edges touch the node. This is always exact, since it doesn't depend on the sample.
@@ -82,10 +78,9 @@ pub fn is_under_allowance<Node: Key + Copy + Owned>(
 pub fn record_end<Node: Key + Copy + Owned>(
   edit watched: Map<Node, NodeStats>,
   end: Node,
-  closed: Finds,
-  scales: Scales,
+  closed: ScaledFinds,
 ) {
-  proved require closed.none_is_negative()
+  proved require closed.finds.none_is_negative()
   claim every node: Node { watched.has(node) == (old watched).has(node) }
   claim watched.keys() == (old watched).keys()
   claim every node: Node {
@@ -94,39 +89,30 @@ pub fn record_end<Node: Key + Copy + Owned>(
 
   claim if (old watched).get(end) is some(before) {
     watched[end].degree == before.degree + 1
-      and has_gained(watched[end].triangles, before.triangles, closed, scales)
+      and has_gained(watched[end].triangles, before.triangles, closed.finds, closed.scales)
   }
 
   edit stats = watched.get(end) else return
   stats.degree += 1
-  stats.triangles = with_finds(stats.triangles, closed, scales)
+  stats.triangles = with_finds(stats.triangles, closed)
 }
 
-// Records each of the triangles that an edge between a and b closed at its third corner.
-pub fn record_corners<Node: Key + Copy + Owned>(
+// Records each of the triangles that an edge closed at its third corner, if that's watched.
+pub inline fn record_corners<Node: Key + Copy + Owned>(
   edit watched: Map<Node, NodeStats>,
-  sample: Sample<Node>,
-  periods: Periods<Node>,
-  a: Node,
-  b: Node,
   corners: [Node],
-  usual: Scales,
+  triangle_at: pure fn(Node) -> ScaledFinds,
 ) {
   proved require corners.all_distinct(corner => corner)
-  proved require every corner in corners {
-    links(sample.edges, a, corner) and links(sample.edges, b, corner)
-  }
-
-  claim has_recorded(watched, old watched, sample, periods, a, b, corners, usual)
+  claim has_recorded(watched, old watched, corners, triangle_at)
   claim watched.keys() == (old watched).keys()
 
   for at, corner in corners {
-    invariant has_recorded(watched, old watched, sample, periods, a, b, corners[..at], usual)
+    invariant has_recorded(watched, old watched, corners[..at], triangle_at)
     invariant watched.keys() == (old watched).keys()
 
     if edit watched.get(corner) is some(stats) {
-      scales = periods.triangle_scales(sample, a, b, [corner], usual)
-      stats.triangles = with_finds(stats.triangles, triangle_through(sample, a, b, corner), scales)
+      stats.triangles = with_finds(stats.triangles, triangle_at(corner))
     }
   }
 }
@@ -135,21 +121,15 @@ pub fn record_corners<Node: Key + Copy + Owned>(
 pub spec fn has_recorded<Node: Key + Copy + Owned>(
   watched: Map<Node, NodeStats>,
   earlier: Map<Node, NodeStats>,
-  sample: Sample<Node>,
-  periods: Periods<Node>,
-  a: Node,
-  b: Node,
   corners: [Node],
-  usual: Scales,
+  triangle_at: pure fn(Node) -> ScaledFinds,
 ) -> Bool {
   every node: Node {
     if earlier.get(node) is some(before) and corners.has(node) {
-      closed = closed_in(sample, a, b, node)
+      closed = triangle_at(node)
       watched.get(node) is some(after)
         and after.degree == before.degree
-        and has_found(after.triangles, before.triangles, closed)
-        and (periods.has_late_raise()
-          or has_gained(after.triangles, before.triangles, closed, usual))
+        and has_gained(after.triangles, before.triangles, closed.finds, closed.scales)
     } else {
       identical(watched.get(node), earlier.get(node))
     }
