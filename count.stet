@@ -45,7 +45,10 @@ pub inline fn with_finds(count: Count, more: ScaledFinds) -> Count {
 // Returns the count after `more` are found, each of which stands for `scale` in the whole stream.
 fn increased(count: Count, more: Int, scale: Scale) -> Count {
   proved require more >= 0
-  claim result.grew_from(count, more, scale)
+  claim result.found == count.found + more
+  claim result.missed == count.missed + F64(more) * (scale - 1.0)
+  claim result.estimate() >= count.estimate()
+  claim if scale == 1.0 { result.missed == count.missed }
 
   found = count.found.checked_add(more) else panic("a count has reached 2^63")
   missed = count.missed + F64(more) * (scale - 1.0)
@@ -58,35 +61,28 @@ fn increased(count: Count, more: Int, scale: Scale) -> Count {
   Count { found, missed }
 }
 
-// The share of some wedges that are closed, or none if there are no wedges. An estimate of the
-// closed ones may be more than all of them, but the true share can't be, so 1 is then nearer.
-pub fn closed_share(closed: F64, wedges: F64) -> F64? {
-  require closed >= 0.0, wedges >= 0.0
+// Returns part / whole, or none if the whole is 0. An estimate of a part may be more than the
+// whole, but the true ratio can't be over 1, so 1 is then nearer.
+pub fn capped_ratio(part: F64, whole: F64) -> F64? {
+  require part >= 0.0, whole >= 0.0
 
-  claim (result is none) == (wedges == 0.0)
-  claim if result is some(share) { 0.0 <= share <= 1.0 }
-  claim if result is some(share) { is_capped_ratio(share, closed, wedges) }
+  claim (result is none) == (whole == 0.0)
+  claim if result is some(ratio) { 0.0 <= ratio <= 1.0 }
+  claim if result is some(ratio) { is_capped_ratio(ratio, part, whole) }
 
-  if wedges == 0.0 { none } else if closed >= wedges { 1.0 } else { closed / wedges }
+  if whole == 0.0 { none } else if part >= whole { 1.0 } else { part / whole }
 }
 
 // The share of a network's wedges that are closed. A triangle closes one at each of its corners.
 pub fn transitivity(triangles: Count, wedges: Count) -> F64? {
-  closed_share(3.0 * triangles.estimate(), wedges.estimate())
+  capped_ratio(3.0 * triangles.estimate(), wedges.estimate())
 }
 
 pub spec fn Count.is_exactly(self, number: Int) -> Bool { @found == number and @missed == 0.0 }
 
-// Since `before`, exactly `more` were found, and the estimate didn't fall. Each stands for itself
-// and `scale - 1` that were missed, so if they needed no scaling, nothing more was missed.
-pub spec fn Count.grew_from(self, before: Count, more: Int, scale: F64) -> Bool {
-  @found == before.found + more
-    and @missed == before.missed + F64(more) * (scale - 1.0)
-    and @estimate() >= before.estimate()
-    and (scale != 1.0 or @missed == before.missed)
-}
-
-// The same for finds of each kind. One that's certain stands only for itself.
+// Exactly `more` have been found since `before`, and the estimate hasn't fallen. A certain find
+// stands only for itself, and any other also for its scale less 1 that were missed. So if both
+// scales are 1, nothing more was missed.
 pub spec fn has_gained(after: Count, before: Count, more: Finds, scales: Scales) -> Bool {
   missed_by_one = F64(more.one_ordinary) * (scales.one_edge - 1.0)
   missed_by_two = F64(more.two_ordinary) * (scales.two_edges - 1.0)

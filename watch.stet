@@ -1,6 +1,6 @@
 // The counts that are kept for each node on the watch list.
 
-import ./count { Count, ScaledFinds, closed_share, has_gained, is_capped_ratio, with_finds }
+import ./count { Count, ScaledFinds, capped_ratio, has_gained, is_capped_ratio, with_finds }
 import ./reservoir { pairs }
 
 pub data NodeStats {
@@ -20,7 +20,7 @@ pub fn NodeStats.clustering(self) -> F64? {
   }
 
   if @degree < 2 { return none }
-  closed_share(@triangles.estimate(), @neighbor_pairs())
+  capped_ratio(@triangles.estimate(), @neighbor_pairs())
 }
 
 fn NodeStats.neighbor_pairs(self) -> F64 {
@@ -52,7 +52,7 @@ pub fn mean_clustering(nodes: [NodeStats]) -> F64? {
     counted += 1
   }
 
-  closed_share(total, F64(counted))
+  capped_ratio(total, F64(counted))
 }
 
 pub spec fn counted_in_mean(nodes: [NodeStats]) -> Int { nodes.count(stats => stats.degree >= 2) }
