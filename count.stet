@@ -80,16 +80,18 @@ pub fn transitivity(triangles: Count, wedges: Count) -> F64? {
 
 pub spec fn Count.is_exactly(self, number: Int) -> Bool { @found == number and @missed == 0.0 }
 
-// Exactly `more` have been found since `before`, and the estimate hasn't fallen. A certain find
-// stands only for itself, and any other also for its scale less 1 that were missed. So if both
-// scales are 1, nothing more was missed.
-pub spec fn has_gained(after: Count, before: Count, more: Finds, scales: Scales) -> Bool {
-  missed_by_one = F64(more.one_ordinary) * (scales.one_edge - 1.0)
-  missed_by_two = F64(more.two_ordinary) * (scales.two_edges - 1.0)
-  after.found == before.found + more.certain + more.one_ordinary + more.two_ordinary
-    and after.missed == before.missed + missed_by_one + missed_by_two
+// Exactly `more` have been found since `before`, and the estimate hasn't fallen. If their scales
+// are given, each that wasn't certain also stands for its scale less 1 that were missed.
+pub spec fn has_gained(after: Count, before: Count, more: Finds, scales: Scales?) -> Bool {
+  is_counted = after.found == before.found + more.certain + more.one_ordinary + more.two_ordinary
     and after.estimate() >= before.estimate()
-    and (scales.one_edge != 1.0 or scales.two_edges != 1.0 or after.missed == before.missed)
+  given = scales else return is_counted
+
+  missed_by_one = F64(more.one_ordinary) * (given.one_edge - 1.0)
+  missed_by_two = F64(more.two_ordinary) * (given.two_edges - 1.0)
+  is_counted
+    and after.missed == before.missed + missed_by_one + missed_by_two
+    and (given.one_edge != 1.0 or given.two_edges != 1.0 or after.missed == before.missed)
 }
 
 pub spec fn Finds.none_is_negative(self) -> Bool {
@@ -99,4 +101,16 @@ pub spec fn Finds.none_is_negative(self) -> Bool {
 // The ratio is part / whole, or 1 if that's less.
 pub spec fn is_capped_ratio(ratio: F64, part: F64, whole: F64) -> Bool {
   if part < whole { ratio == part / whole } else { ratio == 1.0 }
+}
+
+// With nothing found, the scales make no difference, and a count may just be left alone.
+pub proof fn no_finds_need_no_scales() {
+  claim every scales: Scales {
+    every before: Count {
+      every after: Count {
+        has_gained(after, before, Finds {}, scales)
+          == (after.found == before.found and after.missed == before.missed)
+      }
+    }
+  }
 }

@@ -4,9 +4,9 @@
 import ./count { Finds, ScaledFinds }
 import ./graph { closed_at, degree_of, links }
 import ./periods { Tally }
-import ./reservoir { Scales, scales_after }
+import ./reservoir { Scales }
 import ./sample { Sample }
-import ./sampler { Contest, Sampler }
+import ./sampler { Sampler }
 
 // Most edges of a long stream find nothing, and then the scales aren't worth working out.
 const nothing = ScaledFinds { finds: Finds {}, scales: Scales { one_edge: 1.0, two_edges: 1.0 } }
@@ -45,11 +45,9 @@ pub inline fn triangle_through<Node: Key + Copy + Owned>(
   b: Node,
   corner: Node,
 ) -> ScaledFinds {
-  claim if links(sampler.sample.edges, a, corner) and links(sampler.sample.edges, b, corner) {
-    result.finds == closed_in(sampler.sample, a, b, corner)
-  }
-
-  claim result.finds.none_is_negative() and is_usual_until_late_raise(result, sampler)
+  proved require links(sampler.sample.edges, a, corner) and links(sampler.sample.edges, b, corner)
+  claim result.finds == closed_in(sampler.sample, a, b, corner)
+  claim is_usual_until_late_raise(result, sampler)
 
   sort_triangles(sampler, a, b, [corner])
 }
@@ -125,10 +123,11 @@ pub spec fn is_usual_until_late_raise<Node: Key + Copy + Owned>(
   found: ScaledFinds,
   sampler: Sampler<Node>,
 ) -> Bool {
-  Contest { seen, places } = sampler.contest()
-  sampler.periods.has_late_raise()
-    or found.finds == Finds {}
-    or identical(found.scales, scales_after(seen, places))
+  if sampler.uniform_scales() is some(usual) {
+    found.finds == Finds {} or identical(found.scales, usual)
+  } else {
+    true
+  }
 }
 
 spec fn held_sides<Node: Key + Copy + Owned>(

@@ -89,6 +89,12 @@ pub fn Sampler.raise_budget(edit self, budget: Budget) {
   @budget = budget
 }
 
+// The scales that every find has, or none once a late raise has made them differ.
+pub spec fn Sampler.uniform_scales(self) -> Scales? {
+  Contest { seen, places } = @contest()
+  if @periods.has_late_raise() { none } else { scales_after(seen, places) }
+}
+
 // The edge has taken the place that its random number chooses, if any, and only the ordinary edge
 // that was there has left.
 pub spec fn Sampler.has_sampled(

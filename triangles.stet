@@ -5,21 +5,23 @@
 
 pub module
 
+part promises
+
 // A panic would lose a stream that can only be read once. An importer's release checks this again
 // in generic code, without our claims, so a guard there has to follow from types and `require`s.
 must only panic explicitly
 
+import ./corners { record_corners }
 import ./count { Finds, has_gained, is_capped_ratio, transitivity, with_finds }
-import ./finds { closed_in, made_in, triangle_through, triangles_closed, wedges_made }
+import ./finds { closed_in, made_in, triangles_closed, wedges_made }
 import ./graph {
   allowance_used, closed_at, degree_of, has_first_edges, is_part_of, links, triangles_at,
   triangles_in, two_step_paths, wedges_in,
 }
-import ./reservoir { Draw, scales_after }
+import ./reservoir { Draw }
 import ./sampler { Sampler }
 import ./watch {
-  counted_in_mean, is_under_allowance, mean_clustering, record_corners, record_end, uncapped_total,
-  without_repeats,
+  counted_in_mean, is_under_allowance, mean_clustering, record_end, uncapped_total, without_repeats,
 }
 
 // The most edges that the sample may hold. It's at least 2, since it takes two to find a triangle.
@@ -183,118 +185,71 @@ pub fn Estimator.with_allowance(
 // keep it. Each edge should be added once, with a fresh random number that's uniform in
 // 0 <= random < 1. A repeat is only noticed while its first copy is in the sample.
 pub fn Estimator.add(edit self, a: Node, b: Node, random: F64) fails Refusal {
-  claim fails == (a == b or not (0.0 <= random < 1.0) or links(old @sampler.sample.edges, a, b))
-  claim if fails { identical(self, old self) } else { @edges_seen == old @edges_seen + 1 }
-  claim if succeeds { @stream == old @stream + [Edge { a, b }] }
-  claim @budget == old @budget and @allowance == old @allowance
-  claim every node: Node { @watched.has(node) == (old @watched).has(node) }
-  claim @watched.keys() == (old @watched).keys()
-  claim @sampler.periods.has_late_raise() == (old @sampler.periods).has_late_raise()
-
-  // A refusal names the first of the edge's faults.
+  // A refusal names the first of the edge's faults, and changes nothing.
   claim if a == b {
     fails :self_loop
   } else if not (0.0 <= random < 1.0) {
     fails :bad_random
+  } else if links(old @sampler.sample.edges, a, b) {
+    fails :repeated_edge
   } else {
-    succeeds or fails :repeated_edge
+    succeeds
   }
 
-  // Whatever the random number is, the edge counts every triangle that it closes in the sample as
-  // that was when it arrived.
+  claim if fails { identical(self, old self) } else { @has_accepted(old self, a, b) }
+  claim if succeeds { @has_counted(old self, a, b) }
+  claim @has_no_lower_estimate(old self)
+
+  // After a late raise, the scales also depend on when each side arrived, which is only tested.
+  claim if succeeds and not @sampler.periods.has_late_raise() { @has_scaled(old self, a, b) }
+
+  spec is_held = (old self).has_allowance_left(a) or (old self).has_allowance_left(b)
   claim if succeeds {
-    @triangles.found == old @triangles.found + two_step_paths(old @sampler.sample.edges, a, b)
-  }
-
-  claim every node: Node {
-    if succeeds and (old @watched).get(node) is some(before) {
-      @watched[node].triangles.found
-        == before.triangles.found + closed_at(old @sampler.sample.edges, a, b, node)
-    }
-  }
-
-  claim if succeeds {
-    @wedges.found
-      == old @wedges.found
-        + degree_of(old @sampler.sample.edges, a)
-        + degree_of(old @sampler.sample.edges, b)
-  }
-
-  // Each of those stands for as many as it takes to make up for the chance that its ordinary sides
-  // were kept. After a late raise, that also depends on when they arrived, which is only tested.
-  spec is_uniform = not (old @sampler.periods).has_late_raise()
-  spec contest = (old @sampler).contest()
-  spec usual = scales_after(contest.seen, contest.places)
-  claim if succeeds and is_uniform {
-    has_gained(@triangles, old @triangles, closed_in(old @sampler.sample, a, b, a), usual)
-  }
-
-  claim every node: Node {
-    if succeeds and is_uniform and (old @watched).get(node) is some(before) {
-      at_node = closed_in(old @sampler.sample, a, b, node)
-      has_gained(@watched[node].triangles, before.triangles, at_node, usual)
-    }
-  }
-
-  // The edge makes a wedge with each sampled edge at either end, and only that one had to be kept.
-  claim if succeeds and is_uniform {
-    has_gained(@wedges, old @wedges, made_in(old @sampler.sample, a, b), usual)
-  }
-
-  // The edge is held just if one of its ends is watched and has allowance left. No held edge
-  // leaves.
-  spec must_hold = (old self).has_allowance_left(a) or (old self).has_allowance_left(b)
-  claim if succeeds {
-    @sampler.has_sampled(old @sampler, Edge { a, b }, must_hold, random)
-  }
-
-  // No estimate ever goes down.
-  claim @triangles.estimate() >= (old @triangles).estimate()
-  claim @wedges.estimate() >= (old @wedges).estimate()
-  claim every node: Node {
-    if (old @watched).get(node) is some(before) {
-      @watched[node].triangles.estimate() >= before.triangles.estimate()
-    }
+    @sampler.has_sampled(old @sampler, Edge { a, b }, is_held, random)
   }
 
   if a == b { fail :self_loop }
   draw = Draw.of(random) else fail :bad_random
   if @sampler.sample.has(a, b) { fail :repeated_edge }
 
-  is_held =
-    is_under_allowance(@watched, a, @allowance) or is_under_allowance(@watched, b, @allowance)
+  // This comes before the counting, which adds to the degrees.
+  must_hold = @must_hold(a, b)
 
-  proof graph.part_has_no_more(@sampler.sample.edges, @stream, a, b)
-  proof graph.order_is_ignored(@sampler.sample.edges, @stream, a, b)
   corners = @sampler.sample.common_neighbors(a, b)
   closed = triangles_closed(@sampler, a, b, corners)
   @triangles = with_finds(@triangles, closed)
   @wedges = with_finds(@wedges, wedges_made(@sampler, a, b))
   record_end(edit @watched, a, closed)
   record_end(edit @watched, b, closed)
-  record_corners(edit @watched, corners, corner => triangle_through(@sampler, a, b, corner))
-
-  // Leaving the other nodes alone is the same as adding no triangles to them.
-  prove every same: Count { has_gained(same, same, Finds {}, closed.scales) }
+  record_corners(edit @watched, @sampler, a, b, corners)
 
   // This comes after the counting, since it may evict a side of one of those triangles.
-  @sampler.offer(a, b, is_held, draw)
-
-  proof graph.first_edges_after(
-    (old @sampler.sample).held(),
-    @sampler.sample.held(),
-    @stream,
-    Edge { a, b },
-    @allowance,
-  )
-  prove if @edges_seen < @budget {
-    is_permutation(@sampler.sample.edges, old @sampler.sample.edges + [Edge { a, b }])
-  }
-
-  proof graph.kept_after(old @sampler.sample.edges, @sampler.sample.edges, @stream, Edge { a, b })
-  proof graph.allowance_used_after(@stream, Edge { a, b }, @watched.keys(), @allowance)
-  @edges_seen += 1
+  @sampler.offer(a, b, must_hold, draw)
+  @edges_seen = @sampler.edges_seen
   @stream = proof_only(@stream + [Edge { a, b }])
+
+  proof {
+    before = old @sampler.sample
+    after = @sampler.sample
+    edge = Edge { a, b }
+    graph.part_has_no_more(before.edges, old @stream, a, b)
+    graph.order_is_ignored(before.edges, old @stream, a, b)
+    graph.kept_after(before.edges, after.edges, old @stream, edge)
+    graph.first_edges_after(before.held(), after.held(), old @stream, edge, @allowance)
+    count.no_finds_need_no_scales()
+  }
+}
+
+// An arriving edge is held if one of its ends is watched and has allowance left.
+inline fn Estimator.must_hold(self, a: Node, b: Node) -> Bool {
+  claim result == (@has_allowance_left(a) or @has_allowance_left(b))
+
+  spec held_after = @sampler.sample.held_count + Int(result)
+  claim held_after <= allowance_used(@stream + [Edge { a, b }], @watched.keys(), @allowance)
+  claim held_after <= @budget - 2
+
+  proof graph.allowance_used_after(@stream, Edge { a, b }, @watched.keys(), @allowance)
+  is_under_allowance(@watched, a, @allowance) or is_under_allowance(@watched, b, @allowance)
 }
 
 // Lets the sample grow to a new budget. The room takes no memory until it's used.
@@ -321,10 +276,6 @@ pub fn Estimator.raise_budget(edit self, budget: Int) fails BadBudget {
 
   @sampler.raise_budget(budget)
   @budget = budget
-}
-
-spec fn Estimator.has_allowance_left(self, node: Node) -> Bool {
-  @watched.has(node) and degree_of(@stream, node) < @allowance
 }
 
 // How often two neighbors of a node are linked themselves, over the whole network. This is also

@@ -97,45 +97,6 @@ pub fn record_end<Node: Key + Copy + Owned>(
   stats.triangles = with_finds(stats.triangles, closed)
 }
 
-// Records each of the triangles that an edge closed at its third corner, if that's watched.
-pub inline fn record_corners<Node: Key + Copy + Owned>(
-  edit watched: Map<Node, NodeStats>,
-  corners: [Node],
-  triangle_at: pure fn(Node) -> ScaledFinds,
-) {
-  proved require corners.all_distinct(corner => corner)
-  claim has_recorded(watched, old watched, corners, triangle_at)
-  claim watched.keys() == (old watched).keys()
-
-  for at, corner in corners {
-    invariant has_recorded(watched, old watched, corners[..at], triangle_at)
-    invariant watched.keys() == (old watched).keys()
-
-    if edit watched.get(corner) is some(stats) {
-      stats.triangles = with_finds(stats.triangles, triangle_at(corner))
-    }
-  }
-}
-
-// Each watched corner has gained its triangle, and nothing else has changed.
-pub spec fn has_recorded<Node: Key + Copy + Owned>(
-  watched: Map<Node, NodeStats>,
-  earlier: Map<Node, NodeStats>,
-  corners: [Node],
-  triangle_at: pure fn(Node) -> ScaledFinds,
-) -> Bool {
-  every node: Node {
-    if earlier.get(node) is some(before) and corners.has(node) {
-      closed = triangle_at(node)
-      watched.get(node) is some(after)
-        and after.degree == before.degree
-        and has_gained(after.triangles, before.triangles, closed.finds, closed.scales)
-    } else {
-      identical(watched.get(node), earlier.get(node))
-    }
-  }
-}
-
 // Each node once, at the place where it's first listed.
 pub spec fn without_repeats<Node: Key + Copy + Owned>(nodes: [Node]) -> [Node] {
   last = nodes.last() else return []
