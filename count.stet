@@ -39,6 +39,7 @@ pub inline fn with_finds(count: Count, more: ScaledFinds) -> Count {
   if finds == Finds {} { return count }  // Most edges of a long stream find nothing.
   with_certain = increased(count, finds.certain, 1.0)
   with_one_ordinary = increased(with_certain, finds.one_ordinary, scales.one_edge)
+  if finds.two_ordinary == 0 { return with_one_ordinary }  // Wedges never need the second scale.
   increased(with_one_ordinary, finds.two_ordinary, scales.two_edges)
 }
 
