@@ -91,6 +91,10 @@ pub fn Sampler.raise_budget(edit self, budget: Budget) {
 
 // The scales that every find has, or none once a late raise has made them differ.
 pub spec fn Sampler.uniform_scales(self) -> Scales? {
+  claim if not @periods.has_late_raise() and @edges_seen <= @budget {
+    result is some(scales) and scales.one_edge == 1.0 and scales.two_edges == 1.0
+  }
+
   Contest { seen, places } = @contest()
   if @periods.has_late_raise() { none } else { scales_after(seen, places) }
 }

@@ -11,9 +11,9 @@ part promises
 // in generic code, without our claims, so a guard there has to follow from types and `require`s.
 must only panic explicitly
 
-import ./corners { record_corners }
-import ./count { Finds, has_gained, is_capped_ratio, transitivity, with_finds }
-import ./finds { closed_in, made_in, triangles_closed, wedges_made }
+import ./count { has_gained, is_capped_ratio, transitivity }
+import ./counting { count_triangles, count_wedges }
+import ./finds { closed_in, made_in }
 import ./graph {
   allowance_used, closed_at, degree_of, has_first_edges, is_part_of, links, triangles_at,
   triangles_in, two_step_paths, wedges_in,
@@ -21,7 +21,7 @@ import ./graph {
 import ./reservoir { Draw }
 import ./sampler { Sampler }
 import ./watch {
-  counted_in_mean, is_under_allowance, mean_clustering, record_end, uncapped_total, without_repeats,
+  counted_in_mean, is_under_allowance, mean_clustering, uncapped_total, without_repeats,
 }
 
 // The most edges that the sample may hold. It's at least 2, since it takes two to find a triangle.
@@ -212,18 +212,10 @@ pub fn Estimator.add(edit self, a: Node, b: Node, random: F64) fails Refusal {
   draw = Draw.of(random) else fail :bad_random
   if @sampler.sample.has(a, b) { fail :repeated_edge }
 
-  // This comes before the counting, which adds to the degrees.
+  // The order matters. Counting adds to the degrees, and sampling may evict a triangle's side.
   must_hold = @must_hold(a, b)
-
-  corners = @sampler.sample.common_neighbors(a, b)
-  closed = triangles_closed(@sampler, a, b, corners)
-  @triangles = with_finds(@triangles, closed)
-  @wedges = with_finds(@wedges, wedges_made(@sampler, a, b))
-  record_end(edit @watched, a, closed)
-  record_end(edit @watched, b, closed)
-  record_corners(edit @watched, @sampler, a, b, corners)
-
-  // This comes after the counting, since it may evict a side of one of those triangles.
+  count_triangles(edit @triangles, edit @watched, @sampler, a, b)
+  count_wedges(edit @wedges, @sampler, a, b)
   @sampler.offer(a, b, must_hold, draw)
   @edges_seen = @sampler.edges_seen
   @stream = proof_only(@stream + [Edge { a, b }])
@@ -236,7 +228,6 @@ pub fn Estimator.add(edit self, a: Node, b: Node, random: F64) fails Refusal {
     graph.order_is_ignored(before.edges, old @stream, a, b)
     graph.kept_after(before.edges, after.edges, old @stream, edge)
     graph.first_edges_after(before.held(), after.held(), old @stream, edge, @allowance)
-    count.no_finds_need_no_scales()
   }
 }
 
