@@ -40,6 +40,8 @@ A count's `estimate()` is the number that were `found` in the sample, plus an es
 
 **Send each edge once.** A repeat, in either direction, is only noticed while its first copy is in the sample. Otherwise it inflates the counts. If your data lists both directions, send just those with `a < b`.
 
+**Use fine random numbers, such as those from `rng.float()`.** Coarse ones give wrong answers with no warning. With two decimal places and a budget of 100,000, a ring of 40 million edges gave 49 million triangles, where the truth is 380 million.
+
 ## Averaging the watched nodes' clustering
 **A node's own ratio runs low on average, so don't average those. Use `mean_watched_clustering()` instead.** In a small sample, many nodes have no triangle found, and a few have more estimated triangles than pairs of neighbors. Those few would make up for the rest, but each node's ratio is capped at 1. More nodes or more runs don't help.
 
@@ -163,7 +165,9 @@ Memory depends on the budget and the watch list, and not on the stream's length.
 
 Those have no allowance. A held edge is indexed twice, so it takes up to twice the memory. With half of the larger budget held, the ring took 356 MB and about a tenth longer.
 
-An edge that's kept after a late raise takes more memory too, since the estimator has to know when it came. With a budget of 500,000 that was doubled in 1, 50 or 100 raises, the ring took 345 to 368 MB, or up to a third more than starting with 1,000,000, and no longer.
+**An allowance can slow a dense network much more,** since each triangle's sides have to be looked up. A clique of 1,500 nodes, with a budget of 500,000 and one watched node, takes 10 s. With an allowance of 1,500 it takes 18 s, and an earlier version took 26 s.
+
+**A late raise costs memory, however small it is,** since the estimator then has to know when each new edge in the sample came. With a budget of 500,000 that was doubled in 1, 50 or 100 raises, the ring took 345 to 368 MB, and no more time. That's up to a third more memory than starting with 1,000,000, but a third is no ceiling. bench/raise.stet takes 252 MB for `20000000 100000 1000000 1 1`, against 175 MB when it starts at 1,000,000.
 
 ## What's proved
 These are proved for Int, Text and `(Int, Text)` nodes, with any edges, any random numbers, any allowance and any raises, however long the stream. Once `is_exact()` is false, no proof says that an estimate is near the truth, or right on average. That's [only tested](#whats-only-tested-or-checked).
