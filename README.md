@@ -1,7 +1,18 @@
 # triangles
-A Stet package that estimates triangle counts and clustering in a network that's too large to store. You give it each undirected edge once, with a random number. It counts the triangles that the edge closes in a fixed-size sample, scales them for the chance of having kept their other sides, and then decides whether to keep the edge. The method is known as TRIÈST-IMPR.
+This Stet package estimates how tightly knit a network is, when the network is too large to store.
 
-Add it to your project with `stet add DIR graphs/triangles`, where DIR is this folder. It uses no ports, so the same edges and random numbers always give the same answers.
+A network has *nodes*, such as people, and *edges* that each link two of them, such as friendships. A *triangle* is three nodes that are all linked to each other. *Clustering* is how often two neighbors of a node are linked themselves, from 0 for never to 1 for always. You get both for the whole network, and for any nodes that you choose to *watch*.
+
+You send each edge once, with a random number. The package keeps a random *sample* of the edges, up to a *budget* that you set. While every edge fits, its counts are exact. After that, it counts the triangles that each new edge completes in the sample, and scales them up to allow for the edges that it didn't keep. The method is known as TRIÈST-IMPR.
+
+## Getting started
+Make a project and add the package to it, where DIR is the path of this folder.
+
+    $ stet new friends tool empty
+    $ cd friends
+    $ stet add DIR graphs/triangles
+
+Put this in src/main.stet. It sends a triangle and one more edge, and watches node 3.
 
 ```stet
 import graphs/triangles { Estimator }
@@ -12,20 +23,27 @@ fn main() {
   var network = Estimator<Int>.new(budget: 100_000, watch_list: [3])
   for (a, b) in [(1, 2), (2, 3), (3, 1), (3, 4)] { network.add(a, b, rng.float()) }
 
-  Console.print("triangles: {network.triangles.estimate()}")  // 1
-  if network.clustering() is some(ratio) { Console.print("clustering: {ratio}") }  // 0.6
+  Console.print("triangles: {network.triangles.estimate()}")
+  if network.clustering() is some(ratio) { Console.print("clustering: {ratio}") }
   for node, stats in network.watched {
-    Console.print("triangles at {node}: {stats.triangles.estimate()}")  // 1
+    Console.print("triangles at {node}: {stats.triangles.estimate()}")
   }
 }
 ```
 
-A node can be an Int, a Text or another key of a Map.
+Then `stet run` prints this. The network has five pairs of neighbors, and three of them are linked.
+
+    triangles: 1
+    clustering: 0.6
+    triangles at 3: 1
+
+## Using an estimator
+A node can be an Int, a Text or another key of a Map. Edges have no direction.
 
 | On an Estimator | What it is |
 |-|-|
 | `new(budget, watch_list)` | An estimator that keeps at most `budget` edges. That has to be at least 2, which `Budget.of(n)` checks. The watch list is optional. |
-| `with_allowance(budget, watch_list, allowance)` | The same, but it holds each watched node's first `allowance` edges. It fails with `:negative`, or with `:too_large` if the allowance times the number of distinct watched nodes is more than `budget - 2`. |
+| `with_allowance(budget, watch_list, allowance)` | The same, but it [holds](#choosing-an-allowance) each watched node's first `allowance` edges. It fails with `:negative`, or with `:too_large` if the allowance times the number of distinct watched nodes is more than `budget - 2`. |
 | `add(a, b, random)` | Takes an edge, and a fresh uniform number with `0 <= random < 1`. It fails with `:self_loop`, `:bad_random` or `:repeated_edge`, and then nothing has changed. |
 | `raise_budget(budget)` | Lets the sample grow to a new budget. It fails with `:lower`, or with `:ahead_of_stream` as [described below](#raising-the-budget), and then nothing has changed. |
 | `triangles`, `wedges` | Counts for the whole network. A wedge is a pair of neighbors of one node. |
@@ -134,6 +152,21 @@ Until an edge has been dropped or evicted, a raise is just like having started w
 | 20,000, and 200,000 from halfway | 0.9% |
 | 40,000 throughout | 0.8% |
 
+## How edges are kept and scaled
+Every edge is kept while the sample has room. Once it's full, it stays full until the budget is raised. Say that it then has s ordinary edges, in *places* numbered from 0. There are always at least two.
+- The stream's nth ordinary edge evicts the one at place floor(random × n), or is dropped if there's no such place.
+- A held edge evicts the one at place floor(random × s).
+
+Each triangle or wedge that's found stands for some number of them in the whole stream, which is called its *scale*. It adds 1 to `found`, and the rest to `missed`. The scale is one over the chance that its earlier sides were all kept, so it's 1 until an edge has been lost. After that, say that n ordinary edges came earlier.
+
+| Ordinary edges among its earlier sides | Scale |
+|-|-|
+| none | 1 |
+| one | n / s |
+| two | n(n − 1) / (s(s − 1)) |
+
+After a late raise, the last two rows no longer apply, since the chance depends on when each side arrived.
+
 ## The demo
 demo/main.stet reads an edge list, and watches the nodes that you name. They share a quarter of its budget of 100,000 as their allowance.
 
@@ -170,45 +203,60 @@ Those have no allowance. A held edge is indexed twice, so it takes up to twice t
 **A late raise costs memory, however small it is,** since the estimator then has to know when each new edge in the sample came. With a budget of 500,000 that was doubled in 1, 50 or 100 raises, the ring took 345 to 368 MB, and no more time. That's up to a third more memory than starting with 1,000,000, but a third is no ceiling. bench/raise.stet takes 252 MB for `20000000 100000 1000000 1 1`, against 175 MB when it starts at 1,000,000.
 
 ## What's proved
-These are proved for Int, Text and `(Int, Text)` nodes, with any edges, any random numbers, any allowance and any raises, however long the stream. Once `is_exact()` is false, no proof says that an estimate is near the truth, or right on average. That's [only tested](#whats-only-tested-or-checked).
+The proofs show that the counts are exact while the edges fit, and that the package follows its rules after that. **They don't show that an estimate is near the truth, or right on average.** That's [only tested](#whats-only-tested-or-checked).
 
-**Counts**
-- For the first `budget + 1` edges, while `is_exact()`, the counts of triangles and wedges are exact, and so are each watched node's triangles: `found` is the true number, and `missed` is 0.
-- After that, `found` is never more than the true number, so long as no edge is repeated. If nothing was found, the estimate is 0, so a network without triangles is never said to have any.
-- A watched node's degree is always the number of accepted edges that touch it.
-- Each edge adds to `found` just the triangles and wedges that it makes with the sample as it was on arrival, whatever is then dropped or evicted. The same goes for a watched node's triangles.
-- A count's estimate is `found` plus `missed`, and never goes down, even by rounding.
-- The overall clustering ratio is three times the estimate of triangles over that of wedges, and a node's is its estimate of triangles over its pairs of neighbors. Each is capped at 1, is never negative, and is none exactly when it would divide by 0.
-- The watched nodes' mean clustering is the average of their uncapped ratios, for those whose degree is at least 2, and only that average is capped. It's between 0 and 1, and is none exactly when there's no such node. So while `is_exact()`, it's worked out from the true counts.
+They cover Int, Text and `(Int, Text)` nodes, with any edges, random numbers, allowance and raises, however long the stream. Other types of node run the same code, but the proofs don't cover them.
+
+**The counts**
+- Every count is exact for the first `budget + 1` edges, and a watched node's degree is always exact.
+- If no edge is repeated, `found` is never more than the true number. A network without triangles is never said to have any.
+- An edge finds just the triangles and wedges that it makes with the sample as it arrives, whatever is then dropped or evicted.
+- An estimate is `found` plus `missed`, and it never goes down.
+- Until the first late raise, each find has the scale [given above](#how-edges-are-kept-and-scaled), to one part in 10^14.
+
+**The ratios**
+- The overall clustering is three times the estimate of triangles, over the estimate of wedges.
+- A node's clustering is its estimate of triangles, over its pairs of neighbors.
+- The mean clustering averages the uncapped ratios of the watched nodes that have at least two neighbors.
+- All three are capped at 1 and are never negative. Each is none exactly when it would divide by 0.
 
 **The sample**
-- The sample never has more edges than the budget that was last set. It keeps every accepted edge that arrives while it has room.
-- A watched node's first edges, up to the allowance, are always in the sample. An edge is held exactly when it arrives while one of its ends is watched and has a degree under the allowance. It then never leaves. `edges_held()` and `held_degree()` count just those edges.
-- A full sample has at least two ordinary edges. Say that it has s, in places numbered from 0. The stream's nth ordinary edge evicts the one at place floor(random × n), or is dropped if there's no such place. A held edge evicts the one at place floor(random × s). No other edge leaves.
-- A raise that's accepted sets the budget, and changes no count, degree, sampled or held edge, watched node or allowance. Asking for the present budget changes nothing.
-
-**Scales**
-
-Each triangle or wedge that's found stands for some number of them in the whole stream, called its *scale*. It adds 1 to `found`, and the rest to `missed`. These scales are proved, to one part in 10^14, but only until the first [late raise](#raising-the-budget).
-- The scale is 1 until an edge has been lost, and whenever the find uses only held edges of the sample.
-- Otherwise, say that n ordinary edges came earlier, and s of them are in the sample. The scale is n / s if the find uses one of those, and n(n − 1) / (s(s − 1)) if it uses two.
+- The sample never has more edges than the budget.
+- Edges are kept, evicted and dropped just as [described above](#how-edges-are-kept-and-scaled).
+- A watched node's first edges, up to the allowance, are held and never leave. No other edge is held, and `edges_held()` and `held_degree()` count just those.
+- A raise sets the budget, and leaves the counts, the sample, the watch list and the allowance as they were. Asking for the present budget changes nothing.
 
 **What's accepted**
 - An edge is refused exactly when it's a self-loop, has a bad random number or is already in the sample. The refusal names the first of those that applies.
-- A raise is refused in just two cases. One is a lower budget. The other, once an edge has been lost, is a higher budget that's more than `edges_seen - 2`.
+- A raise is refused exactly when it would lower the budget, or is a late raise to more than `edges_seen - 2`.
 - A refused edge or raise changes nothing.
-- An allowance is refused exactly when it's negative, or when it times the number of distinct watched nodes is more than the budget less 2.
+- An allowance is refused exactly when it's negative, or when the watched nodes' allowances add up to more than `budget - 2`.
 - `watched` has each node of the watch list once, in the list's order.
 
-Other types of node run the same code, but the proofs don't cover them. Nor do they limit the rounding that builds up as floats are added to `missed`, or are added up for the mean.
-
 ## What's only tested or checked
-- That those places and scales make the estimates right on average. With and without an allowance, tests compare each step with a slow model, for Int and Text nodes, and average the estimates over every possible sample of a small network. Without one, they check the error on streams of up to 100 million edges. Nothing checks that your random numbers are fair.
-- The scales after a late raise. Tests compare them with a model that follows the chance of each pair of edges, average the estimates over every possible sample of small networks, with and without an allowance, and check the error on 20 million edges with 1,000 raises.
-- That the mean clustering is right on average unless it can reach its cap, and that its rounding is small. Tests average it over every possible sample of small networks, compare it with the true mean while the counts are exact, and check it on the ring of a million nodes.
- with the stream, or with room that isn't used. Tests run hubs that fade, long streams of new nodes and many raises under a limit on the heap. How often spare room is trimmed is proved, but that this frees it is only tested.
-- That a program which imports the package passes `stet release`. test/readme.sh tries the examples above. slow/importer.sh, which has to be run by hand, tries every method with four types of node.
-- That an estimator without an allowance gives the same answers, to the last bit, as it did before there were allowances or raises.
-- The demo.
-- The times, sizes and errors in the tables were measured by hand.
-- It would panic after 2^56 edges, or if a count reached 2^63. Both are checked at run time, and no count can get there while the number of edges times the budget is less than 2^63. After a late raise, it's also checked at run time that each scale is finite, and that no node's count of sampled edges overflows. Only a bug could fail those.
+- **Estimates are right on average.** Tests average them over every possible sample of small networks, and compare each step with a slow model, with and without an allowance. Without one, they check the error on up to 100 million edges. Nothing checks that your random numbers are fair.
+- **The scales are right after a late raise.** That's tested in the same two ways, and on 20 million edges with 1,000 raises.
+- **The mean clustering is right on average, unless it can reach its cap.** Tests average it over every possible sample of small networks, and check it on the ring of a million nodes.
+- **Rounding stays small** as floats are added to `missed`, or are added up for the mean. The same tests check that, but no proof limits it.
+- **Memory doesn't grow with the stream, or with room that isn't used.** Tests run hubs that fade, long streams of new nodes and many raises under a limit on the heap.
+- **A program that imports the package passes `stet release`.** test/readme.sh tries the examples above, and slow/importer.sh tries every method with four types of node.
+- **Older programs get the same answers.** A test checks to the last bit that an estimator gives what it did before there were allowances or raises.
+- **The demo works as described.** Its tests cover each kind of line.
+
+The times, sizes and errors on this page were measured by hand.
+
+An estimator would panic after 2^56 edges, or if a count reached 2^63. Both are checked at run time, and no count can get there while the number of edges times the budget is less than 2^63. It's also checked that each scale after a late raise is finite, and that no tally of sampled edges overflows. Only a bug could fail those.
+
+## Working on the package
+To check a change, run `stet prove --thorough` and `stet test --thorough --scripts`, and then `sh slow/importer.sh`.
+
+| File | What it has |
+|-|-|
+| triangles.stet | The estimator that importers use, and its claims. |
+| promises.stet, graph.stet | The definitions that those claims are written in. |
+| finds.stet, counting.stet | What an arriving edge finds in the sample, and how that's added to the counts. |
+| count.stet, watch.stet | A running count, and a watched node's counts and ratios. |
+| sampler.stet | The decision to keep or drop an edge. It owns the sample and the periods. |
+| sample.stet, reservoir.stet, periods.stet | The kept edges, the formulas for places and scales, and the corrections after a late raise. |
+| tests/ | Tests of the whole package, their shared helpers and the slow model. |
+| bench/ | The programs behind the tables above. |
