@@ -83,7 +83,7 @@ pub inline fn Sampler.offer(edit self, a: Node, b: Node, must_hold: Bool, draw: 
 pub fn Sampler.raise_budget(edit self, budget: Budget) {
   proved require budget > @budget
   claim identical(self, Sampler { ..old self, budget, periods: @periods })
-  claim if not (old self).has_lost_an_edge() { identical(@periods, old @periods) }
+  claim if old @sample.edges.size == old @edges_seen { identical(@periods, old @periods) }
 
   if @has_lost_an_edge() { @periods.note_late_raise(@edges_seen, @usual_scales()) }
   @budget = budget
