@@ -239,7 +239,7 @@ They cover Int, Text and `(Int, Text)` nodes, with any edges, random numbers, al
 - **The mean clustering is right on average, unless it can reach its cap.** Tests average it over every possible sample of small networks, and check it on the ring of a million nodes.
 - **Rounding stays small** as floats are added to `missed`, or are added up for the mean. The same tests check that, but no proof limits it.
 - **Memory doesn't grow with the stream, or with room that isn't used.** Tests run hubs that fade, long streams of new nodes and many raises under a limit on the heap.
-- **A program that imports the package passes `stet release`.** test/readme.sh tries the examples above, and slow/importer.sh tries every method with four types of node.
+- **A program that imports the package passes `stet release`.** test/readme.sh tries the examples above, and slow/importer.sh tries every method with four types of node. A release repeats some proofs for your type of node, and one of those reaches the prover's limit for `[u8; 4]`.
 - **Older programs get the same answers.** A test checks to the last bit that an estimator gives what it did before there were allowances or raises.
 - **The demo works as described.** Its tests cover each kind of line.
 
